@@ -72,3 +72,53 @@ fn Account.add_delivery(edit self, delivery: Delivery) {
   @used += delivery.charged
   @remaining -= delivery.charged
 }
+
+// Whether the subscriptions that had started by this date outlasted the earlier issues that were
+// sent. That's false before the first start, and in the gap after a subscription has run out.
+fn Account.was_subscribed_on(self, date: Date) -> Bool {
+  bought = @subscriptions.sum(each => if each.start <= date { each.issues } else { 0 })
+  used = @received.sum(each => if each.issue.date < date { each.charged } else { 0 })
+  bought > used
+}
+
+fn Account.is_due(self, issue: Issue) -> Bool {
+  @remaining > 0 and not @has_received(issue) and @was_subscribed_on(issue.date)
+}
+
+// Sends every issue that's due, up to the one dated `mailing`. With `calendar` in order of date,
+// the oldest go first when there aren't enough left for all of them.
+pub fn Account.mail(edit self, calendar: [Issue], mailing: Date) {
+  // Nothing that was bought or sent before is changed.
+  claim @subscriptions == old @subscriptions
+  claim @received.size >= old @received.size and @received[..old @received.size] == old @received
+
+  claim every i in old @received.size..@received.size { @is_fair(@received[i], mailing) }
+
+  // Nothing that's due is left out.
+  claim every issue in calendar {
+    if issue.date <= mailing { not @is_due(issue) }
+  }
+
+  // Once my subscriptions have all started, I miss an issue only if I've nothing left.
+  claim every issue in calendar {
+    if issue.date <= mailing and @subscriptions.all(each => each.start <= issue.date) {
+      @remaining == 0 or any delivery in @received { delivery.issue.date == issue.date }
+    }
+  }
+
+  for issue in calendar {
+    if issue.date <= mailing and @is_due(issue) {
+      // Someone with one issue left still gets a double issue, and it ends their subscription.
+      @add_delivery(Delivery { issue, mailing, charged: min(issue.counts_as, @remaining) })
+    }
+  }
+}
+
+// What a subscriber can expect of each copy that a mailing sends them.
+spec fn Account.is_fair(self, delivery: Delivery, mailing: Date) -> Bool {
+  delivery.mailing == mailing
+    and delivery.issue.date <= mailing
+    and (any subscription in @subscriptions { subscription.start <= delivery.issue.date })
+    and (delivery.charged == delivery.issue.counts_as
+      or (delivery.charged == 1 and @remaining == 0))
+}

@@ -40,3 +40,74 @@ test "a history that breaks the rules is refused" {
 test "a total that's too large to count is refused" {
   expect account_with([(1, Int.max_value()), (2, 1)]) fails :too_many_bought
 }
+
+// Runs the mailing for a month, and returns the months of the issues that it sent.
+fn Account.mail_month(edit self, month: Int) -> List<Int> {
+  before = @received.size
+  @mail(List.filled_by(12, index => issue_of(index + 1)), day(month, 15))
+  @received[before..].map(delivery => Int(delivery.issue.date.month))
+}
+
+// The same subscriber after the manager has edited their subscriptions.
+fn Account.amended(self, subscriptions: [(Int, Count)]) -> Account {
+  var account = account_with(subscriptions)
+  for delivery in @received { account.record(delivery) }
+  account
+}
+
+test "delivery runs from the start until nothing is left" {
+  var account = account_with([(2, 2)])
+  expect account.mail_month(1) == []
+  expect account.mail_month(2) == [2]
+  expect account.mail_month(2) == []
+  expect account.mail_month(3) == [3]
+  expect account.mail_month(4) == []
+}
+
+test "a subscription includes an issue on its start date, and not one the day before" {
+  var account = Account.new()
+  start = each(15, 16)
+  account.subscribe(Subscription { start: day(1, start), issues: 5 })
+  expect account.mail_month(1).has(1) == (start == 15)
+}
+
+test "a double issue is one copy that counts as two" {
+  var account = account_with([(7, 5)])
+  expect account.mail_month(7) == [7]
+  expect (account.used, account.remaining) == (2, 3)
+}
+
+test "a double issue costs one to someone with one left, and a later renewal doesn't pay for it" {
+  var account = account_with([(7, 1)])
+  expect account.mail_month(7) == [7]
+  expect (account.used, account.remaining) == (1, 0)
+  expect account.amended([(7, 1), (8, 6)]).remaining == 6
+}
+
+test "a double issue costs two to someone who has renewed early" {
+  var account = account_with([(7, 1), (8, 6)])
+  expect account.mail_month(7) == [7]
+  expect account.remaining == 5
+}
+
+test "the issues between two subscriptions aren't sent" {
+  var account = account_with([(1, 2), (5, 3)])
+  expect List.filled_by(6, index => account.mail_month(index + 1)) == [[1], [2], [], [], [5], [6]]
+}
+
+test "a backdated start skips what went out under a previous subscription" {
+  var account = account_with([(1, 2), (5, 6)])
+  for month in 1..=5 { _ = account.mail_month(month) }
+  account = account.amended([(1, 2), (1, 6)])
+  expect account.mail_month(6) == [3, 4, 6]
+  expect account.remaining == 2
+}
+
+test "the oldest back issues go first, and the rest wait for a renewal" {
+  var account = account_with([(4, 2)])
+  expect account.mail_month(4) == [4]
+  account = account.amended([(1, 2)])
+  expect account.mail_month(5) == [1]
+  account = account.amended([(1, 2), (6, 4)])
+  expect account.mail_month(6) == [2, 6]
+}

@@ -11,6 +11,9 @@ pub data Issue { date: Date, counts_as: IssueSize }
 
 pub data Subscription { start: Date, issues: Count }
 
+// Both days are included. With no last day, it goes on until further notice.
+pub data Suspension { first_day: Date, last_day: Date? }
+
 // A copy that was sent. `mailing` is the date of the issue that it went out with, which is later
 // than its own for a back issue, and none for a copy that was sent by hand.
 pub data Delivery { issue: Issue, mailing: Date?, charged: Charge }
@@ -19,6 +22,7 @@ pub type Refusal = too_many_bought | already_received | overcharged | overdrawn
 
 pub type Account {
   pub readonly subscriptions: List<Subscription> = [],
+  pub readonly suspensions: List<Suspension> = [],
   pub readonly received: List<Delivery> = [],
   pub readonly bought: Count = 0,
   pub readonly used: Count = 0,
@@ -48,6 +52,21 @@ pub fn Account.subscribe(edit self, subscription: Subscription) {
   @bought = @bought.checked_add(subscription.issues) else fail Refusal.too_many_bought
   @remaining += subscription.issues
   @subscriptions.push(subscription)
+}
+
+pub fn Account.suspend(edit self, suspension: Suspension) {
+  claim @suspensions == old @suspensions + [suspension]
+  claim @remaining == old @remaining
+
+  @suspensions.push(suspension)
+}
+
+fn Account.is_suspended_on(self, date: Date) -> Bool {
+  claim result == any suspension in @suspensions {
+    suspension.first_day <= date and not (suspension.last_day is some(last) and last < date)
+  }
+
+  @suspensions.any(each => each.first_day <= date <= (each.last_day else date))
 }
 
 fn Account.has_received(self, issue: Issue) -> Bool {
@@ -82,29 +101,41 @@ fn Account.was_subscribed_on(self, date: Date) -> Bool {
 }
 
 fn Account.is_due(self, issue: Issue) -> Bool {
-  @remaining > 0 and not @has_received(issue) and @was_subscribed_on(issue.date)
+  @remaining > 0
+    and not @has_received(issue)
+    and not @is_suspended_on(issue.date)
+    and @was_subscribed_on(issue.date)
 }
 
 // Sends every issue that's due, up to the one dated `mailing`. With `calendar` in order of date,
 // the oldest go first when there aren't enough left for all of them.
 pub fn Account.mail(edit self, calendar: [Issue], mailing: Date) {
   // Nothing that was bought or sent before is changed.
-  claim @subscriptions == old @subscriptions
+  claim @subscriptions == old @subscriptions and @suspensions == old @suspensions
   claim @received.size >= old @received.size and @received[..old @received.size] == old @received
 
   claim every i in old @received.size..@received.size { @is_fair(@received[i], mailing) }
 
-  // Nothing that's due is left out.
+  // While I'm suspended, nothing is sent to me and nothing is used up.
+  claim if @is_suspended_on(mailing) { @received == old @received and @remaining == old @remaining }
+
+  // Otherwise nothing that's due is left out.
   claim every issue in calendar {
-    if issue.date <= mailing { not @is_due(issue) }
+    if issue.date <= mailing and not @is_suspended_on(mailing) { not @is_due(issue) }
   }
 
-  // Once my subscriptions have all started, I miss an issue only if I've nothing left.
+  // Once my subscriptions have all started, I miss an issue only by a suspension or by running out.
   claim every issue in calendar {
     if issue.date <= mailing and @subscriptions.all(each => each.start <= issue.date) {
-      @remaining == 0 or any delivery in @received { delivery.issue.date == issue.date }
+      @is_suspended_on(mailing)
+        or @is_suspended_on(issue.date)
+        or @remaining == 0
+        or any delivery in @received { delivery.issue.date == issue.date }
     }
   }
+
+  // Back issues wait too, since nobody may be there to receive them.
+  if @is_suspended_on(mailing) { return }
 
   for issue in calendar {
     if issue.date <= mailing and @is_due(issue) {
@@ -118,6 +149,7 @@ pub fn Account.mail(edit self, calendar: [Issue], mailing: Date) {
 spec fn Account.is_fair(self, delivery: Delivery, mailing: Date) -> Bool {
   delivery.mailing == mailing
     and delivery.issue.date <= mailing
+    and not @is_suspended_on(delivery.issue.date)
     and (any subscription in @subscriptions { subscription.start <= delivery.issue.date })
     and (delivery.charged == delivery.issue.counts_as
       or (delivery.charged == 1 and @remaining == 0))

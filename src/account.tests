@@ -51,6 +51,7 @@ fn Account.mail_month(edit self, month: Int) -> List<Int> {
 // The same subscriber after the manager has edited their subscriptions.
 fn Account.amended(self, subscriptions: [(Int, Count)]) -> Account {
   var account = account_with(subscriptions)
+  for suspension in @suspensions { account.suspend(suspension) }
   for delivery in @received { account.record(delivery) }
   account
 }
@@ -110,4 +111,27 @@ test "the oldest back issues go first, and the rest wait for a renewal" {
   expect account.mail_month(5) == [1]
   account = account.amended([(1, 2), (6, 4)])
   expect account.mail_month(6) == [2, 6]
+}
+
+test "a suspension includes both of its days, and the subscription runs that much longer" {
+  var account = account_with([(1, 3)])
+  account.suspend(Suspension { first_day: day(2, 15), last_day: day(3, 15) })
+  expect List.filled_by(6, index => account.mail_month(index + 1)) == [[1], [], [], [4], [5], []]
+}
+
+test "a suspension with no last day goes on" {
+  var account = account_with([(1, 3)])
+  account.suspend(Suspension { first_day: day(1, 16), last_day: none })
+  expect account.mail_month(1) == [1]
+  expect account.mail_month(12) == []
+  expect account.remaining == 2
+}
+
+test "back issues wait until a suspension is over, and leave out the issues inside it" {
+  var account = account_with([(3, 9)])
+  account.suspend(Suspension { first_day: day(4, 1), last_day: day(4, 30) })
+  expect account.mail_month(3) == [3]
+  account = account.amended([(1, 9)])
+  expect account.mail_month(4) == []
+  expect account.mail_month(5) == [1, 2, 5]
 }

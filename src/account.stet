@@ -100,7 +100,7 @@ fn Account.was_subscribed_on(self, date: Date) -> Bool {
   bought > used
 }
 
-fn Account.is_due(self, issue: Issue) -> Bool {
+pub fn Account.is_due(self, issue: Issue) -> Bool {
   @remaining > 0
     and not @has_received(issue)
     and not @is_suspended_on(issue.date)

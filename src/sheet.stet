@@ -1,0 +1,44 @@
+// Reads a CSV file that a person keeps in a spreadsheet, and says where its mistakes are.
+import csv
+import unicode
+
+pub data Sheet { name: Text, bytes: List<u8> }
+
+// A mistake in the row that's being read. `each_row` adds the file and the line.
+pub data BadRow { message: Text }
+
+pub data Mistake { message: Text }
+
+fn Sheet.mistake(self, line: Int, message: Str) -> Mistake {
+  Mistake { message: "{@name}, line {line}: {message}" }
+}
+
+// Returns a reader that's just past the header, which has every column of `Row`.
+fn Sheet.open<Row: csv.Csv>(self) -> csv.Reader {
+  text = @bytes.utf8() else fail Mistake { message: "{@name}: save this file as CSV in UTF-8" }
+  var reader = csv.named_reader(text, ',')
+  reader.rename_columns(name => unicode.name_key(name))
+  for column in csv.column_names<Row>() {
+    if not reader.names.has(column) { fail @mistake(1, "there's no column \"{column}\"") }
+  }
+
+  reader
+}
+
+// Other columns are ignored, and so are the rows of empty cells that spreadsheets leave behind.
+pub fn Sheet.each_row<Row: csv.Csv + Owned>(self, handle: fn(Row) fails BadRow) {
+  {
+    var reader = @open<Row>()
+    while reader.next() {
+      if reader.row.all(cell => cell.is_blank()) { continue }
+      row = reader.decode<Row>(csv.RecordOptions { trim_cells: true })
+      handle(row) catch e { fail @mistake(reader.line, e.message) }
+    }
+  } catch e {
+    fail match e {
+      Mistake(mistake) => mistake
+      csv.ParseError(bad) => @mistake(bad.line, "{bad.kind.message()}")
+      csv.RecordError(bad) => @mistake(bad.line, "{bad.column}: {bad.message}")
+    }
+  }
+}

@@ -1,13 +1,11 @@
 // The whole magazine's circulation records, and the rules for when an issue may be mailed.
 import time { Date }
-import ./account { Account, Issue }
+import ./account { Account }
+import ./calendar { Calendar }
 
 pub data Subscriber { id: Text, name: Text, address: Text, account: Account }
 
-pub data Books {
-  calendar: List<Issue>,  // in order of date
-  subscribers: List<Subscriber>,
-}
+pub data Books { calendar: Calendar, subscribers: List<Subscriber> }
 
 // An earlier issue has to have its own mailing first.
 pub data SkippedIssue { date: Date }
@@ -21,7 +19,7 @@ pub fn Books.is_closed(self, mailing: Date) -> Bool {
 
 // Without this check, a mistyped issue would send and deduct every issue up to that one.
 fn Books.first_skipped_issue(self, mailing: Date) -> Date? {
-  for issue in @calendar {
+  for issue in @calendar.issues {
     if issue.date >= mailing or @is_closed(issue.date) { continue }
     if @subscribers.any(subscriber => subscriber.account.is_due(issue)) { return issue.date }
   }
@@ -44,5 +42,5 @@ pub fn Books.mail(edit self, mailing: Date) {
 
   if @is_closed(mailing) { return }
   if @first_skipped_issue(mailing) is some(date) { fail SkippedIssue { date } }
-  for edit subscriber in @subscribers { subscriber.account.mail(@calendar, mailing) }
+  for edit subscriber in @subscribers { subscriber.account.mail(@calendar.issues, mailing) }
 }

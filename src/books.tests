@@ -1,4 +1,4 @@
-import ./account { Delivery, Subscription }
+import ./account { Delivery, Issue, Subscription }
 
 fn month(number: Int) -> Date {
   Date.of(2027, number, 1) else panic("the tests use real months")
@@ -11,10 +11,12 @@ fn subscriber_from(start: Int) -> Subscriber {
 }
 
 fn books_with(starts: [Int]) -> Books {
-  Books {
-    calendar: List.filled_by(12, index => Issue { date: month(index + 1), counts_as: 1 }),
-    subscribers: starts.map(start => subscriber_from(start)),
+  var calendar = Calendar.new()
+  for number in 1..=12 {
+    calendar.add("{number}", Issue { date: month(number), counts_as: 1 })
   }
+
+  Books { calendar, subscribers: starts.map(start => subscriber_from(start)) }
 }
 
 fn Books.used(self) -> List<Int> { @subscribers.map(subscriber => Int(subscriber.account.used)) }
@@ -51,7 +53,7 @@ test "an issue that nobody was due is closed by the next, and can still go as a 
 
 test "a copy that was sent by hand doesn't close its issue's mailing" {
   var books = books_with([1, 1])
-  by_hand = Delivery { issue: books.calendar[0], mailing: none, charged: 0 }
+  by_hand = Delivery { issue: books.calendar.issues[0], mailing: none, charged: 0 }
   books.subscribers[0].account.record(by_hand)
   books.mail(month(1))
   expect books.used() == [0, 1]

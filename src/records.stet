@@ -1,0 +1,118 @@
+// The formats of the five files, and the checks that they agree with each other.
+import csv { Csv }
+import time { Date }
+import unicode
+import ./account { Account, Charge, Count, Delivery, Issue, IssueSize, Subscription, Suspension }
+import ./books { Books, Subscriber }
+import ./calendar { Calendar }
+import ./sheet { BadRow, Sheet }
+
+pub data Records {
+  issues: Sheet,
+  subscribers: Sheet,
+  subscriptions: Sheet,
+  suspensions: Sheet,
+  mailings: Sheet,
+}
+
+type Filled = Text where not it.is_blank(), "can't be blank"
+
+data IssueRow is Csv { issue: Filled, date: Date, counts_as: IssueSize }
+data SubscriberRow is Csv { subscriber: Filled, name: Filled, address: Filled }
+data SubscriptionRow is Csv { subscription: Filled, subscriber: Filled, start: Date, issues: Count }
+data SuspensionRow is Csv { subscriber: Filled, first_day: Date, last_day: Date? }
+
+data MailingRow { mailing: Text?, subscriber: Filled, issue: Filled, charged: Charge }
+MailingRow is Csv { is_saved = true }
+
+// The books as far as they've been read, and the ids that later rows refer to or mustn't repeat.
+type Loader {
+  calendar: Calendar = Calendar.new(),
+  subscribers: Map<Text, Subscriber> = Map(),
+  subscription_ids: Set<Text> = Set(),
+}
+
+pub fn Records.read_books(self) -> Books {
+  var loader = Loader {}
+  @issues.each_row<IssueRow>(row => loader.add_issue(row))
+  @subscribers.each_row<SubscriberRow>(row => loader.add_subscriber(row))
+  @subscriptions.each_row<SubscriptionRow>(row => loader.add_subscription(row))
+  @suspensions.each_row<SuspensionRow>(row => loader.add_suspension(row))
+
+  // The mailings come last, since they're deducted from what was bought.
+  @mailings.each_row<MailingRow>(row => loader.add_delivery(row))
+  Books { calendar: loader.calendar, subscribers: loader.subscribers.values() }
+}
+
+fn Loader.add_issue(edit self, row: IssueRow) {
+  @calendar.add(row.issue, Issue { date: row.date, counts_as: row.counts_as }) catch clash {
+    fail bad_row(match clash {
+      :same_name => "issue {row.issue} is listed twice"
+      :same_date => "another issue is dated {row.date}"
+    })
+  }
+}
+
+fn Loader.add_subscriber(edit self, row: SubscriberRow) {
+  key = unicode.name_key(row.subscriber)
+  if @subscribers.has(key) { fail bad_row("subscriber {row.subscriber} is listed twice") }
+  @subscribers[key] = Subscriber {
+    id: row.subscriber,
+    name: row.name,
+    address: row.address,
+    account: Account.new(),
+  }
+}
+
+fn Loader.add_subscription(edit self, row: SubscriptionRow) {
+  if not @subscription_ids.add(unicode.name_key(row.subscription)) {
+    fail bad_row("subscription {row.subscription} is listed twice")
+  }
+
+  edit subscriber =
+    @subscribers.get(unicode.name_key(row.subscriber)) else fail unknown_subscriber(row.subscriber)
+  subscriber.account.subscribe(Subscription { start: row.start, issues: row.issues }) catch e {
+    fail refused(subscriber.id, e)
+  }
+}
+
+fn Loader.add_suspension(edit self, row: SuspensionRow) {
+  if row.last_day is some(last_day) and last_day < row.first_day {
+    fail bad_row("last_day is before first_day")
+  }
+
+  edit subscriber =
+    @subscribers.get(unicode.name_key(row.subscriber)) else fail unknown_subscriber(row.subscriber)
+  subscriber.account.suspend(Suspension { first_day: row.first_day, last_day: row.last_day })
+}
+
+fn Loader.add_delivery(edit self, row: MailingRow) {
+  issue = @issue_named(row.issue)
+  mailing: Date? = if row.mailing is some(name) { @issue_named(name).date } else { none }
+  if mailing is some(date) and date < issue.date {
+    fail bad_row("issue {row.issue} is later than the mailing that it went out with")
+  }
+
+  edit subscriber =
+    @subscribers.get(unicode.name_key(row.subscriber)) else fail unknown_subscriber(row.subscriber)
+  subscriber.account.record(Delivery { issue, mailing, charged: row.charged }) catch e {
+    fail refused(subscriber.id, e)
+  }
+}
+
+fn Loader.issue_named(self, name: Str) -> Issue {
+  @calendar.find(name) else fail bad_row("there's no issue {name} in the calendar")
+}
+
+fn bad_row(message: Str) -> BadRow { BadRow { message } }
+
+fn unknown_subscriber(id: Str) -> BadRow { bad_row("there's no subscriber {id}") }
+
+fn refused(id: Str, refusal: account.Refusal) -> BadRow {
+  bad_row(match refusal {
+    :too_many_bought => "subscriber {id} has bought more issues than can be counted"
+    :already_received => "subscriber {id} has already been sent this issue"
+    :overcharged => "subscriber {id} is charged more than this issue counts as"
+    :overdrawn => "subscriber {id} has used more issues than their subscriptions add up to"
+  })
+}

@@ -1,0 +1,76 @@
+// Valid records, with more rows at the end of any file.
+fn records_with(
+  issues: Str = "",
+  subscribers: Str = "",
+  subscriptions: Str = "",
+  suspensions: Str = "",
+  mailings: Str = "",
+) -> Records {
+  Records {
+    issues: sheet_of("i", "issue,date,counts_as\n2/3,2027-02-01,2\n1,2027-01-01,1\n{issues}"),
+    subscribers: sheet_of("p", "subscriber,name,address\nann,Ann,1 Elm St\n{subscribers}"),
+    subscriptions: sheet_of(
+      "s",
+      "subscription,subscriber,start,issues\nS1,ann,2027-01-01,2\n{subscriptions}",
+    ),
+    suspensions: sheet_of("h", "subscriber,first_day,last_day\nann,2027-05-01,\n{suspensions}"),
+    mailings: sheet_of("m", "mailing,subscriber,issue,charged\n1,ann,1,1\n{mailings}"),
+  }
+}
+
+fn sheet_of(name: Str, text: Str) -> Sheet { Sheet { name, bytes: text.bytes } }
+
+fn mistake_in(records: Records) -> Text {
+  _ = records.read_books() catch e { return e.message }
+  "no mistake"
+}
+
+test "rows find their subscriber however the id is capitalized or spaced" {
+  records = records_with(subscriptions: "S2, ANN ,2027-02-01,6", mailings: ",Ann,2/3,2")
+  ann = records.read_books().subscribers[0].account
+  expect (ann.bought, ann.used, ann.remaining) == (8, 3, 5)
+  expect ann.received[1].mailing is none
+  expect ann.suspensions[0].last_day is none
+}
+
+test "mistakes in the calendar and the subscribers" {
+  expect mistake_in(records_with(issues: "1,2027-04-01,1")) == "i, line 4: issue 1 is listed twice"
+  expect mistake_in(records_with(issues: "4,2027-01-01,1"))
+    == "i, line 4: another issue is dated 2027-01-01"
+  expect mistake_in(records_with(issues: "4,2027-04-01,3"))
+    == "i, line 4: counts_as: must be 1, or 2 for a double issue"
+  expect mistake_in(records_with(issues: "4,2027-02-30,1")).starts_with("i, line 4: date: ")
+  expect mistake_in(records_with(subscribers: "Ann,Ann,2 Oak St"))
+    == "p, line 3: subscriber Ann is listed twice"
+  expect mistake_in(records_with(subscribers: "bo,Bo, ")) == "p, line 3: address: can't be blank"
+}
+
+test "mistakes in subscriptions and suspensions" {
+  expect mistake_in(records_with(subscriptions: "S1,ann,2027-01-01,2"))
+    == "s, line 3: subscription S1 is listed twice"
+  expect mistake_in(records_with(subscriptions: "S2,bo,2027-01-01,2"))
+    == "s, line 3: there's no subscriber bo"
+  expect mistake_in(records_with(subscriptions: "S2,ann,2027-01-01,-1"))
+    == "s, line 3: issues: can't be negative"
+  expect mistake_in(records_with(subscriptions: "S2,ann,2027-01-01,{Int.max_value()}"))
+    == "s, line 3: subscriber ann has bought more issues than can be counted"
+  expect mistake_in(records_with(suspensions: "bo,2027-01-01,"))
+    == "h, line 3: there's no subscriber bo"
+  expect mistake_in(records_with(suspensions: "ann,2027-01-02,2027-01-01"))
+    == "h, line 3: last_day is before first_day"
+  expect mistake_in(records_with(suspensions: "ann,2027-01-02,2027-01-02")) == "no mistake"
+}
+
+test "mistakes in past mailings" {
+  expect mistake_in(records_with(mailings: "2/3,ann,1,1"))
+    == "m, line 3: subscriber ann has already been sent this issue"
+  expect mistake_in(records_with(mailings: "2/3,ann,2/3,2"))
+    == "m, line 3: subscriber ann has used more issues than their subscriptions add up to"
+  expect mistake_in(records_with(issues: "4,2027-04-01,1", mailings: "4,ann,4,2"))
+    == "m, line 3: subscriber ann is charged more than this issue counts as"
+  expect mistake_in(records_with(mailings: "1,ann,2/3,1"))
+    == "m, line 3: issue 2/3 is later than the mailing that it went out with"
+  expect mistake_in(records_with(mailings: each("9,ann,2/3,1", "2/3,ann,9,1")))
+    == "m, line 3: there's no issue 9 in the calendar"
+  expect mistake_in(records_with(mailings: "1,bo,1,1")) == "m, line 3: there's no subscriber bo"
+}

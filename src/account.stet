@@ -73,6 +73,10 @@ fn Account.has_received(self, issue: Issue) -> Bool {
   @received.any(delivery => delivery.issue.date == issue.date)
 }
 
+pub fn Account.sent_with(self, mailing: Date) -> List<Delivery> {
+  @received.filter(delivery => delivery.mailing == mailing)
+}
+
 // Enters a copy from a past mailing, at the charge that was recorded then.
 pub fn Account.record(edit self, delivery: Delivery) {
   claim @received == if succeeds { old @received + [delivery] } else { old @received }

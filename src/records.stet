@@ -44,6 +44,32 @@ pub fn Records.read_books(self) -> Books {
   Books { calendar: loader.calendar, subscribers: loader.subscribers.values() }
 }
 
+// Returns the text to add to the past mailings, once `books` has made this mailing from these
+// records. It's read back first, so that the next run is sure to find the same books.
+pub fn Records.text_for_mailing(self, books: Books, mailing: Date) -> Text {
+  var rows = List<MailingRow>()
+  for subscriber in books.subscribers {
+    for delivery in subscriber.account.sent_with(mailing) {
+      rows.push(MailingRow {
+        mailing: books.calendar.name_on(mailing),
+        subscriber: subscriber.id,
+        issue: books.calendar.name_on(delivery.issue.date),
+        charged: delivery.charged,
+      })
+    }
+  }
+
+  text = @mailings.text_to_append<MailingRow>(rows)
+  updated = Records {
+    ..self,
+    mailings: Sheet { ..@mailings, bytes: concat([@mailings.bytes, text]) },
+  }
+
+  read_back = updated.read_books() catch _ { panic("the new mailing can't be read back") }
+  if read_back != books { panic("the new mailing doesn't read back as it was made") }
+  text
+}
+
 fn Loader.add_issue(edit self, row: IssueRow) {
   @calendar.add(row.issue, Issue { date: row.date, counts_as: row.counts_as }) catch clash {
     fail bad_row(match clash {

@@ -74,3 +74,13 @@ test "mistakes in past mailings" {
     == "m, line 3: there's no issue 9 in the calendar"
   expect mistake_in(records_with(mailings: "1,bo,1,1")) == "m, line 3: there's no subscriber bo"
 }
+
+test "a mailing is written as a row for each copy, whatever is in an id" {
+  records =
+    records_with(subscribers: `"=b,""o""",Bo,2 Oak St`, subscriptions: `S2,"=B,""O""",2027-01-01,9`)
+  var books = records.read_books()
+  mailing = books.calendar.issues[1].date
+  books.mail(mailing)
+  expect records.text_for_mailing(books, mailing).lines()
+    == ["2/3,ann,2/3,1", `2/3,"=b,""o""",1,1`, `2/3,"=b,""o""",2/3,2`]
+}

@@ -42,3 +42,28 @@ pub fn Sheet.each_row<Row: csv.Csv + Owned>(self, handle: fn(Row) fails BadRow) 
     }
   }
 }
+
+// Returns the text that adds these rows to the end of the file, in its own order of columns and
+// with its own line endings. The sheet has to have been read without a mistake.
+pub fn Sheet.text_to_append<Row: csv.Csv>(self, rows: [Row]) -> Text {
+  if rows.is_empty() { return "" }
+
+  line_ending: csv.LineEnding = if @bytes.contains("\r\n") { :crlf } else { :lf }
+  var writer = csv.Writer.for_programs(',', line_ending)
+  {
+    writer.use_header(@open<Row>().names)
+    for row in rows { writer.write_record(row) }
+  } catch _ {
+    panic("the header was read before, and has a column for each field")
+  }
+
+  line_break = if @bytes.ends_with("\n") {
+    ""
+  } else if line_ending is :crlf {
+    "\r\n"
+  } else {
+    "\n"
+  }
+
+  "{line_break}{writer.take_text()}"
+}

@@ -26,3 +26,15 @@ test "a mistake names its file and line" {
     == "stock.csv, line 2: a row has a different number of cells than the header"
   expect read_stock([0xe9]) == "stock.csv: save this file as CSV in UTF-8"
 }
+
+fn appended_to(text: Str, rows: [Stock]) -> Text {
+  Sheet { name: "stock.csv", bytes: text.bytes }.text_to_append<Stock>(rows)
+}
+
+test "new rows follow the file's columns and line endings" {
+  rows = [Stock { item: "a, b", count: 2 }]
+  expect appended_to("item,count\n", rows) == "\"a, b\",2\n"
+  expect appended_to("item,count", rows) == "\n\"a, b\",2\n"
+  expect appended_to("Count,note,Item\r\n1,x,c", rows) == "\r\n2,,\"a, b\"\r\n"
+  expect appended_to("item,count", []) == ""
+}

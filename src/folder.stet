@@ -1,7 +1,11 @@
 // The magazine's folder. No other module touches a file.
+import file_changes { Snapshot }
 import io
 import ./records { Records }
 import ./sheet { Sheet }
+
+// Keeps other runs from sending until the result is dropped.
+pub fn lock(folder: Path) -> io.Lock { io.lock("{folder}/") }
 
 // Every file has to be there. A missing history that counted as empty would send everything again.
 pub fn read_records(folder: Path) -> Records {
@@ -16,4 +20,30 @@ pub fn read_records(folder: Path) -> Records {
 
 fn read_sheet(folder: Path, name: Str) -> Sheet {
   Sheet { name, bytes: io.read("{folder}/{name}") }
+}
+
+// Adds all of `text` to the past mailings or none of it, and returns once they're safely on disk.
+// It fails if somebody has edited the file since it was read as `mailings`.
+pub fn add_to_history(folder: Path, mailings: Sheet, text: Str) {
+  // The new rows go after exactly what was there before.
+  claim before Snapshot.replace_if_unchanged(seen, _, bytes) {
+    seen.bytes == mailings.bytes and bytes == mailings.bytes + text.bytes
+  }
+
+  claim if succeeds and not text.is_empty() { Snapshot.replace_if_unchanged returned _ }
+
+  path: Path = "{folder}/mailings.csv"
+  if text.is_empty() {
+    // An earlier run may have been killed after it replaced the file, but before that was durable.
+    io.sync_parent(path)
+  } else {
+    Snapshot { bytes: mailings.bytes }.replace_if_unchanged(path, mailings.bytes + text.bytes)
+  }
+}
+
+// Saves a file that can be made again from the records, and returns its name within the folder.
+pub fn save_report(folder: Path, name: Str, text: Str) -> Text {
+  io.make_folders("{folder}/out")
+  io.save("{folder}/out/{name}", text)
+  "out/{name}"
 }

@@ -10,10 +10,14 @@ import ./sheet { Mistake }
 // Builds a magazine issue's mailing list, and works out what each subscriber is still owed.
 // FOLDER has issues.csv, subscribers.csv, subscriptions.csv, suspensions.csv and mailings.csv.
 type Command =
-  // show the list and the entitlements, and change nothing
-  | preview(folder: cli.File, issue: Text)
+  | preview(folder: cli.File, issue: Text)  // show what would be sent, and change nothing
+  | send(folder: cli.File, issue: Text)     // record the mailing, and write its list in FOLDER/out
 
 Command is cli.Cli
+
+// A list is written only after its mailing is on record, so a crash can't leave one that isn't.
+claim before folder.save_report(_, _, _) { folder.add_to_history returned _ }
+claim never uses files except [files.read, folder.lock, folder.add_to_history, folder.save_report]
 
 fn main() -> u8 {
   command = cli.read<Command>("mailing") catch e { return cli.report(e) }
@@ -30,10 +34,13 @@ fn main() -> u8 {
 fn run(command: Command) {
   io.write_stdout(match command {
     :preview(place, issue) => preview(place.path(), issue)
+    :send(place, issue) => send(place.path(), issue)
   })
 }
 
 fn preview(place: Path, issue: Str) -> Text {
+  claim never uses files except [files.read]
+
   var books = folder.read_records(place).read_books()
   mailing = date_of(books, issue)
   status = if books.is_closed(mailing) { "was already mailed:" } else { "would send" }
@@ -44,6 +51,38 @@ fn preview(place: Path, issue: Str) -> Text {
     reports.mailing_list(books, mailing).for_screen(),
     reports.entitlements(books).for_screen(),
   ].join("\n")
+}
+
+fn send(place: Path, issue: Str) -> Text {
+  // A rerun adds nothing to the history.
+  claim before folder.add_to_history(_, _, text) {
+    text.is_empty() or Books.is_closed returned false
+  }
+
+  _lock = folder.lock(place)
+  records = folder.read_records(place)
+  var books = records.read_books()
+  mailing = date_of(books, issue)
+  is_rerun = books.is_closed(mailing)
+  mail(edit books, mailing)
+
+  new_rows = if is_rerun { "" } else { records.text_for_mailing(books, mailing) }
+  folder.add_to_history(place, records.mailings, new_rows)
+
+  // The list is named by its date, since an issue's name, such as 44/45, may not suit a file.
+  list = reports.mailing_list(books, mailing).for_spreadsheet()
+  list_file = folder.save_report(place, "mailing-list-{mailing}.csv", list)
+  owed = reports.entitlements(books).for_spreadsheet()
+  owed_file = folder.save_report(place, "entitlements.csv", owed)
+
+  summary = reports.summary(books, mailing)
+  outcome = if is_rerun {
+    "Issue {issue} was already mailed: {summary}.\nNothing more was deducted. Post this list only once."
+  } else {
+    "Issue {issue} is recorded as sent: {summary}."
+  }
+
+  "{outcome}\nWrote {list_file} and {owed_file}.\n"
 }
 
 fn date_of(books: Books, issue: Str) -> Date {

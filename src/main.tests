@@ -1,5 +1,8 @@
 // These tests run the real main on a simulated machine, with the example's files in mag/.
-import server/scenarios { CommandResult, read_file, run_command, write_file }
+import csv
+import server/scenarios {
+  CommandResult, check_all_or_nothing, check_concurrent, read_file, run_command, write_file,
+}
 
 const example = embed "../example/"
 
@@ -58,4 +61,76 @@ test "each mistake has a message and an exit code" with scenarios {
     expect run_command("preview mag 43")
       == refusal(`mailings.csv, line 1: there's no column "mailing"`)
   })
+}
+
+// A report's rows after the headings, each with its cells joined by bars.
+fn rows_of(name: Str) -> List<Text> {
+  csv.rows(text_of("out/{name}"), ',')[1..].map(row => row.join("|"))
+}
+
+fn add_line(name: Str, line: Str) { write_file("mag/{name}", "{text_of(name)}{line}\n") }
+
+const january_list = "mailing-list-2027-01-01.csv"
+
+test "sending records the mailing and writes both files" with scenarios {
+  with_example(() => {
+    history = text_of("mailings.csv")
+    expect run_command("send mag 44/45").stdout.lines() == [
+      "Issue 44/45 is recorded as sent: 5 copies (2 back issues) to 3 subscribers.",
+      "Wrote out/mailing-list-2027-01-01.csv and out/entitlements.csv.",
+    ]
+    expect text_of("mailings.csv")
+      == history
+        + "44/45,ann,44/45,2\n44/45,cleo,42,1\n44/45,cleo,43,1\n44/45,cleo,44/45,2\n44/45,dev,44/45,1\n"
+    expect rows_of(january_list) == [
+      "ann|Ann Reyes|1 Elm St, Ashby|44/45|current|2",
+      "cleo|Cléo Martin|3 Quay Ln, Deal|42|back issue|1",
+      "cleo|Cléo Martin|3 Quay Ln, Deal|43|back issue|1",
+      "cleo|Cléo Martin|3 Quay Ln, Deal|44/45|current|2",
+      "dev|Dev Patel|40 High St, Ely|44/45|current|1",
+    ]
+    expect rows_of("entitlements.csv") == [
+      "ann|Ann Reyes|10|5|5",
+      "bo|Bo Lindqvist|6|2|4",
+      "cleo|Cléo Martin|7|5|2",
+      "dev|Dev Patel|4|4|0",
+    ]
+  })
+}
+
+test "a rerun gives the same list, and what's become due waits for the next mailing"
+    with scenarios {
+  with_example(() => {
+    _ = run_command("send mag 44/45")
+    (history, list) = (text_of("mailings.csv"), rows_of(january_list))
+    add_line("subscribers.csv", "eve,=Eve,5 Fen Rd")
+    add_line("subscriptions.csv", "S7,eve,2027-01-01,6,")
+
+    expect run_command("send mag 44/45").stdout.starts_with("Issue 44/45 was already mailed: 5 ")
+    expect (text_of("mailings.csv"), rows_of(january_list)) == (history, list)
+    expect rows_of("entitlements.csv").last() == "eve|'=Eve|6|0|6"
+
+    _ = run_command("send mag 46")
+    expect rows_of("mailing-list-2027-03-01.csv").last_items(2)
+      == ["eve|'=Eve|5 Fen Rd|44/45|back issue|2", "eve|'=Eve|5 Fen Rd|46|current|1"]
+  })
+}
+
+test "a refused mailing writes nothing" with scenarios {
+  with_example(() => {
+    history = text_of("mailings.csv")
+    expect run_command("send mag 46").exit_code == 1
+    expect text_of("mailings.csv") == history
+    expect read_file("mag/out/entitlements.csv") is none
+  })
+}
+
+test "whatever fails, a mailing is recorded whole or not at all, and a rerun finishes it"
+    with scenarios {
+  with_example(() => check_all_or_nothing("send mag 44/45", reads: ["preview mag 44/45"]))
+}
+
+test "two commands at once act as if one ran after the other" with scenarios {
+  other = each("send mag 44/45", "send mag 46", "send mag 43", "preview mag 44/45")
+  with_example(() => check_concurrent("send mag 44/45", other))
 }

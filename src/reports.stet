@@ -1,4 +1,5 @@
 // The mailing list and the entitlements, for the screen or for a spreadsheet.
+import csv
 import time { Date }
 import unicode
 import ./books { Books }
@@ -57,3 +58,10 @@ pub fn summary(books: Books, mailing: Date) -> Text {
 }
 
 pub fn Report.for_screen(self) -> Text { unicode.format_table(@rows, []) }
+
+// No cell can run as a formula. The byte-order mark makes Excel show accented names correctly.
+pub fn Report.for_spreadsheet(self) -> Text {
+  var writer = csv.Writer.for_people(',')
+  for row in @rows { writer.write_row(row) }
+  "\u{feff}{writer.take_text()}"
+}

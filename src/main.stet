@@ -69,11 +69,10 @@ fn send(place: Path, issue: Str) -> Text {
   new_rows = if is_rerun { "" } else { records.text_for_mailing(books, mailing) }
   folder.add_to_history(place, records.mailings, new_rows)
 
-  // The list is named by its date, since an issue's name, such as 44/45, may not suit a file.
-  list = reports.mailing_list(books, mailing).for_spreadsheet()
-  list_file = folder.save_report(place, "mailing-list-{mailing}.csv", list)
-  owed = reports.entitlements(books).for_spreadsheet()
-  owed_file = folder.save_report(place, "entitlements.csv", owed)
+  written = save_reports(place, books, mailing) catch e {
+    Log.line("mailing: the mailing is on record, so run this command again to get its list")
+    fail e
+  }
 
   summary = reports.summary(books, mailing)
   outcome = if is_rerun {
@@ -82,7 +81,17 @@ fn send(place: Path, issue: Str) -> Text {
     "Issue {issue} is recorded as sent: {summary}."
   }
 
-  "{outcome}\nWrote {list_file} and {owed_file}.\n"
+  "{outcome}\nWrote {written}.\n"
+}
+
+// Returns the names of the files. The list is named by its date, since an issue's name, such as
+// 44/45, may not suit a file.
+fn save_reports(place: Path, books: Books, mailing: Date) -> Text {
+  list = reports.mailing_list(books, mailing).for_spreadsheet()
+  list_file = folder.save_report(place, "mailing-list-{mailing}.csv", list)
+  owed = reports.entitlements(books).for_spreadsheet()
+  owed_file = folder.save_report(place, "entitlements.csv", owed)
+  "{list_file} and {owed_file}"
 }
 
 fn date_of(books: Books, issue: Str) -> Date {

@@ -125,6 +125,17 @@ test "a refused mailing writes nothing" with scenarios {
   })
 }
 
+test "if the list can't be written, the manager is told that the mailing is on record"
+    with scenarios {
+  with_example(() => {
+    write_file("mag/out", "a file in the folder's way")
+    result = run_command("send mag 44/45")
+    expect result.exit_code == 3
+    expect result.stderr.contains("the mailing is on record, so run this command again")
+    expect text_of("mailings.csv").contains("44/45,ann,44/45,2")
+  })
+}
+
 test "whatever fails, a mailing is recorded whole or not at all, and a rerun finishes it"
     with scenarios {
   with_example(() => check_all_or_nothing("send mag 44/45", reads: ["preview mag 44/45"]))

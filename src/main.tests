@@ -4,6 +4,8 @@ import server/scenarios {
   CommandResult, check_all_or_nothing, check_concurrent, read_file, run_command, write_file,
 }
 
+import ./model { Edit, Model, Month }
+
 const example = embed "../example/"
 
 fn with_example(scene: fn()) {
@@ -144,4 +146,34 @@ test "whatever fails, a mailing is recorded whole or not at all, and a rerun fin
 test "two commands at once act as if one ran after the other" with scenarios {
   other = each("send mag 44/45", "send mag 46", "send mag 43", "preview mag 44/45")
   with_example(() => check_concurrent("send mag 44/45", other))
+}
+
+// Each edit is made before the mailing of the month that it's paired with.
+test "a year of edits and mailings matches a plain model" (edits: List<(Month, Edit)>)
+    with scenarios {
+  scenarios.run(main, autostart: false, () => {
+    var magazine = Model.new(), last_sent = 0
+    write_file("mag/mailings.csv", "mailing,subscriber,issue,charged\n")
+    for now in 1..=12 {
+      for (month, change) in edits {
+        if month == now { magazine.apply(change) }
+      }
+
+      for (name, text) in magazine.files() { write_file("mag/{name}", text) }
+
+      // An issue that went to nobody is still open, so it's sent again in case it has readers now.
+      for month in last_sent + 1..=now {
+        list = magazine.mail(month)
+        if not list.is_empty() { last_sent = month }
+        expect_sent(month, list, magazine.entitlements())
+        if month == now { expect_sent(month, list, magazine.entitlements()) }  // the rerun
+      }
+    }
+  })
+}
+
+fn expect_sent(month: Int, list: [Text], entitlements: [Text]) {
+  expect run_command("send mag {month}").exit_code == 0
+  expect rows_of("mailing-list-{model.date_in(month)}.csv") == list
+  expect rows_of("entitlements.csv") == entitlements
 }

@@ -61,7 +61,7 @@ pub fn Account.suspend(edit self, suspension: Suspension) {
   @suspensions.push(suspension)
 }
 
-fn Account.is_suspended_on(self, date: Date) -> Bool {
+pub fn Account.is_suspended_on(self, date: Date) -> Bool {
   claim result == any suspension in @suspensions {
     suspension.first_day <= date and not (suspension.last_day is some(last) and last < date)
   }

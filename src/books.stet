@@ -40,6 +40,17 @@ pub fn Books.mail(edit self, mailing: Date) {
       or @is_closed(mailing)
   }
 
+  // A first run leaves nobody waiting for an issue, unless they're suspended.
+  claim if succeeds and not (old self).is_closed(mailing) {
+    every subscriber in @subscribers {
+      every issue in @calendar.issues {
+        if issue.date <= mailing and not subscriber.account.is_suspended_on(mailing) {
+          not subscriber.account.is_due(issue)
+        }
+      }
+    }
+  }
+
   if @is_closed(mailing) { return }
   if @first_skipped_issue(mailing) is some(date) { fail SkippedIssue { date } }
   for edit subscriber in @subscribers { subscriber.account.mail(@calendar.issues, mailing) }

@@ -50,6 +50,7 @@ pub fn Records.text_for_mailing(self, books: Books, mailing: Date) -> Text {
   var rows = List<MailingRow>()
   for subscriber in books.subscribers {
     for delivery in subscriber.account.sent_with(mailing) {
+      // allow(slow-guard): it only scans two short ids
       rows.push(MailingRow {
         mailing: books.calendar.name_on(mailing),
         subscriber: subscriber.id,

@@ -21,3 +21,18 @@ SPEC.md leaves these open. Each says what the program does until the owner decid
    before my start.
 6. A copy costs me one issue and a double issue two, and never more.
 7. A list is written only for a mailing that's on record, and that record is never lost.
+
+## Other rules
+- Ids, issue names and headings match whatever their case or the spaces around them.
+- Any mistake in the files stops the run before anything is written, and the first is reported.
+  That includes a blank name or address, a repeated id, a copy that's recorded twice, and a
+  history that uses more than was bought. So to cancel a subscription, lower its `issues` no
+  further than what's been used.
+- A copy that was sent stays charged as recorded, even if a suspension is later entered over it, or
+  the start is moved past it.
+- An issue that went to nobody can be sent again until a later one has gone out. After that it
+  only goes as a back issue.
+- A rerun, even of an old issue, uses today's names and addresses and writes today's entitlements.
+- The clock is never read. A mailing counts as happening on its issue's date.
+- In the two reports, a cell that a spreadsheet would run as a formula gets a ' in front.
+- A second `send` in the same folder waits for the first.

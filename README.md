@@ -43,7 +43,7 @@ you send, so that you don't save an old copy over the new one.
   A later renewal isn't charged for the difference.
 - **A start is moved back.** The next mailing includes the earlier issues that they never received,
   under any subscription. These go oldest first, are deducted as usual, and stop when nothing's left.
-- **Someone is added after an issue was sent.** They get it with the next mailing.
+- **Someone is added after an issue was sent.** If their start covers it, it goes with the next one.
 - **You skip an issue.** The command refuses, if anybody is due that issue, until it's been sent.
 - **You sent a mailing by mistake.** If it's the latest and nothing was posted, delete its rows
   from mailings.csv and its list from out/.
@@ -58,12 +58,12 @@ Proved of the accounts, for any subscriptions, suspensions and history:
 - A mailing sends nothing to someone who's suspended on its date. It sends no issue that's dated
   inside a suspension, before the subscriber's first start or after the mailing.
 - Each copy that it sends costs what the issue counts as, or else costs the subscriber's last issue.
-- Once all of someone's subscriptions have started, a mailing leaves out an issue only because of a
-  suspension, or because they have it already or have nothing left.
+- If all of someone's subscriptions had started by an issue's date, a mailing leaves that issue out
+  only because of a suspension, or because they have it already or have nothing left.
 - A mailing that has sent anything changes no account when it's run again.
 
-Proved of the files: mailings.csv is only added to, a list is written only after that step has
-succeeded, and `preview` writes nothing.
+Proved of the files: recording a mailing only adds to the end of mailings.csv, a list is written
+only after that step has succeeded, and `preview` writes nothing.
 
 Checked on every run: the new rows of mailings.csv read back as the same accounts, before they're
 saved.

@@ -9,6 +9,12 @@ pub type Charge = Int where 0 <= it <= 2, "must be 0, 1 or 2"
 // No two issues share a date, so the date identifies the issue.
 pub data Issue { date: Date, counts_as: IssueSize }
 
+pub spec fn in_order_of_date(issues: [Issue]) -> Bool {
+  every i in 0..issues.size {
+    every j in 0..i { issues[j].date < issues[i].date }
+  }
+}
+
 pub data Subscription { start: Date, issues: Count }
 
 // Both days are included. With no last day, it goes on until further notice.

@@ -1,6 +1,7 @@
 // One subscriber's account: what they bought, what they were sent and what they're still owed.
 // All of their subscriptions share one balance and one history.
 import time { Date }
+import ./rules
 
 pub type Count = Int where it >= 0, "can't be negative"
 pub type IssueSize = Int where 1 <= it <= 2, "must be 1, or 2 for a double issue"
@@ -97,6 +98,13 @@ fn Account.add_delivery(edit self, delivery: Delivery) {
   proved require not @has_received(delivery.issue)
   proved require delivery.charged <= min(delivery.issue.counts_as, @remaining)
 
+  // A copy has no bearing on whether earlier issues are covered.
+  claim every date: Date {
+    if date <= delivery.issue.date {
+      rules.is_covered(self, date) == rules.is_covered(old self, date)
+    }
+  }
+
   @received.push(delivery)
   @used += delivery.charged
   @remaining -= delivery.charged
@@ -111,56 +119,46 @@ fn Account.was_subscribed_on(self, date: Date) -> Bool {
 }
 
 pub fn Account.is_due(self, issue: Issue) -> Bool {
+  claim result == rules.is_owed(self, issue.date)
+
   @remaining > 0
     and not @has_received(issue)
     and not @is_suspended_on(issue.date)
     and @was_subscribed_on(issue.date)
 }
 
-// Sends every issue that's due, up to the one dated `mailing`. With `calendar` in order of date,
-// the oldest go first when there aren't enough left for all of them.
+// Sends every issue that's due, up to the one dated `mailing`. The oldest go first when there
+// aren't enough left for all of them.
 pub fn Account.mail(edit self, calendar: [Issue], mailing: Date) {
-  // Nothing that was bought or sent before is changed.
-  claim @subscriptions == old @subscriptions and @suspensions == old @suspensions
-  claim @received.size >= old @received.size and @received[..old @received.size] == old @received
-
-  claim every i in old @received.size..@received.size { @is_fair(@received[i], mailing) }
-
-  // While I'm suspended, nothing is sent to me and nothing is used up.
-  claim if @is_suspended_on(mailing) { @received == old @received and @remaining == old @remaining }
-
-  // Otherwise nothing that's due is left out.
-  claim every issue in calendar {
-    if issue.date <= mailing and not @is_suspended_on(mailing) { not @is_due(issue) }
-  }
-
-  // Once my subscriptions have all started, I miss an issue only by a suspension or by running out.
-  claim every issue in calendar {
-    if issue.date <= mailing and @subscriptions.all(each => each.start <= issue.date) {
-      @is_suspended_on(mailing)
-        or @is_suspended_on(issue.date)
-        or @remaining == 0
-        or any delivery in @received { delivery.issue.date == issue.date }
-    }
-  }
+  proved require in_order_of_date(calendar)
+  claim rules.only_adds_copies(old self, self)
+  claim rules.waits_out_suspension(old self, self, mailing)
+  claim rules.sends_only_what_is_owed(old self, self, calendar, mailing)
+  claim rules.charges_fairly(old self, self)
+  claim rules.sends_oldest_first(old self, self, calendar)
+  claim rules.leaves_nothing_owed(self, calendar, mailing)
+  claim rules.withholds_nothing_paid_for(self, calendar, mailing)
 
   // Back issues wait too, since nobody may be there to receive them.
   if @is_suspended_on(mailing) { return }
 
-  for issue in calendar {
+  spec before = self
+  for at, issue in calendar {
+    invariant rules.only_adds_copies(before, self)
+    invariant every i in before.received.size..@received.size {
+      any k in 0..at { calendar[k] == @received[i].issue }
+    }
+
+    invariant rules.sends_only_what_is_owed(before, self, calendar, mailing)
+    invariant rules.charges_fairly(before, self)
+    invariant rules.leaves_nothing_owed(self, calendar[..at], mailing)
+    invariant rules.sends_oldest_first(before, self, calendar)
+
     if issue.date <= mailing and @is_due(issue) {
       // Someone with one issue left still gets a double issue, and it ends their subscription.
       @add_delivery(Delivery { issue, mailing, charged: min(issue.counts_as, @remaining) })
     }
   }
-}
 
-// What a subscriber can expect of each copy that a mailing sends them.
-spec fn Account.is_fair(self, delivery: Delivery, mailing: Date) -> Bool {
-  delivery.mailing == mailing
-    and delivery.issue.date <= mailing
-    and not @is_suspended_on(delivery.issue.date)
-    and (any subscription in @subscriptions { subscription.start <= delivery.issue.date })
-    and (delivery.charged == delivery.issue.counts_as
-      or (delivery.charged == 1 and @remaining == 0))
+  proof rules.nothing_owed_means_nothing_withheld(self, calendar, mailing)
 }

@@ -1,0 +1,135 @@
+// What a subscriber can expect of a mailing, in their own words, for the claims to use. These read
+// only an account's fields. Keep them apart from the code, so that one slip can't change both.
+import time { Date }
+import ./account { Account, Issue }
+
+pub spec fn is_away(account: Account, date: Date) -> Bool {
+  any suspension in account.suspensions {
+    suspension.first_day <= date and not (suspension.last_day is some(last) and last < date)
+  }
+}
+
+pub spec fn has_issue(account: Account, date: Date) -> Bool {
+  any delivery in account.received { delivery.issue.date == date }
+}
+
+// The subscriptions that had started by this date weren't used up by earlier issues.
+pub spec fn is_covered(account: Account, date: Date) -> Bool {
+  opaque
+
+  claim if result {
+    any subscription in account.subscriptions { subscription.start <= date }
+  }
+
+  account.received.filter(each => each.issue.date < date).sum(each => each.charged)
+    < account.subscriptions.filter(each => each.start <= date).sum(each => each.issues)
+}
+
+// I'd be sent the issue with this date, if I had anything left.
+pub spec fn is_missing(account: Account, date: Date) -> Bool {
+  is_covered(account, date) and not is_away(account, date) and not has_issue(account, date)
+}
+
+pub spec fn is_owed(account: Account, date: Date) -> Bool {
+  account.remaining > 0 and is_missing(account, date)
+}
+
+// Nothing that I bought, asked for or was sent before is changed.
+pub spec fn only_adds_copies(before: Account, after: Account) -> Bool {
+  after.subscriptions == before.subscriptions
+    and after.suspensions == before.suspensions
+    and after.received.size >= before.received.size
+    and after.received[..before.received.size] == before.received
+}
+
+// While I'm suspended, nothing is sent to me and nothing is used up.
+pub spec fn waits_out_suspension(before: Account, after: Account, mailing: Date) -> Bool {
+  if is_away(before, mailing) {
+    after.received == before.received and after.remaining == before.remaining
+  }
+}
+
+// Each new copy is of a real issue that's out by now. It isn't dated inside a suspension, before
+// my first start, or in a gap between my subscriptions.
+pub spec fn sends_only_what_is_owed(
+  before: Account,
+  after: Account,
+  calendar: [Issue],
+  mailing: Date,
+) -> Bool {
+  every i in before.received.size..after.received.size {
+    delivery = after.received[i]
+    delivery.mailing == mailing
+      and calendar.has(delivery.issue)
+      and delivery.issue.date <= mailing
+      and not is_away(after, delivery.issue.date)
+      and (any subscription in after.subscriptions { subscription.start <= delivery.issue.date })
+      and is_covered(after, delivery.issue.date)
+  }
+}
+
+// Each new copy costs what its issue counts as, except that the last may take my last issue.
+pub spec fn charges_fairly(before: Account, after: Account) -> Bool {
+  every i in before.received.size..after.received.size {
+    delivery = after.received[i]
+    delivery.charged == delivery.issue.counts_as
+      or (delivery.charged == 1 and i == after.received.size - 1 and after.remaining == 0)
+  }
+}
+
+// I'm never sent an issue ahead of an earlier one that I'm missing.
+pub spec fn sends_oldest_first(before: Account, after: Account, calendar: [Issue]) -> Bool {
+  every i in before.received.size..after.received.size {
+    (every j in before.received.size..i {
+      after.received[j].issue.date < after.received[i].issue.date
+    })
+      and every issue in calendar {
+        if issue.date < after.received[i].issue.date { not is_missing(after, issue.date) }
+      }
+  }
+}
+
+// Unless I'm suspended, I'm left waiting for no issue that's out by now.
+pub spec fn leaves_nothing_owed(after: Account, calendar: [Issue], mailing: Date) -> Bool {
+  every issue in calendar {
+    if issue.date <= mailing and not is_away(after, mailing) { not is_owed(after, issue.date) }
+  }
+}
+
+// The harm, stated without `is_covered`: apart from a suspension, I go without an issue only if all
+// that I have left is from subscriptions that start after it. So a renewal can't hide the issues
+// that a backdated start adds.
+pub spec fn withholds_nothing_paid_for(after: Account, calendar: [Issue], mailing: Date) -> Bool {
+  every issue in calendar {
+    if issue.date <= mailing and not is_away(after, mailing) and not is_away(after, issue.date) {
+      has_issue(after, issue.date)
+        or after.remaining
+          <= after.subscriptions.filter(each => each.start > issue.date).sum(each => each.issues)
+    }
+  }
+}
+
+pub proof fn nothing_owed_means_nothing_withheld(after: Account, calendar: [Issue], mailing: Date) {
+  require leaves_nothing_owed(after, calendar, mailing)
+  claim withholds_nothing_paid_for(after, calendar, mailing)
+
+  prove every issue in calendar {
+    is_covered(after, issue.date)
+      or after.remaining
+        <= after.subscriptions.filter(each => each.start > issue.date).sum(each => each.issues)
+  } by {
+    uncovered_leaves_only_later(after, issue.date)
+  }
+}
+
+proof fn uncovered_leaves_only_later(account: Account, date: Date) {
+  claim is_covered(account, date)
+    or account.remaining
+      <= account.subscriptions.filter(each => each.start > date).sum(each => each.issues)
+
+  prove account.received.filter(each => each.issue.date < date).sum(each => each.charged)
+    <= account.used
+  prove account.subscriptions.filter(each => each.start <= date).sum(each => each.issues)
+      + account.subscriptions.filter(each => each.start > date).sum(each => each.issues)
+    == account.bought
+}

@@ -81,6 +81,8 @@ fn Account.has_received(self, issue: Issue) -> Bool {
 }
 
 pub fn Account.sent_with(self, mailing: Date) -> List<Delivery> {
+  claim result == rules.copies_sent(self, mailing)
+
   @received.filter(delivery => delivery.mailing == mailing)
 }
 
@@ -98,7 +100,11 @@ fn Account.add_delivery(edit self, delivery: Delivery) {
   proved require not @has_received(delivery.issue)
   proved require delivery.charged <= min(delivery.issue.counts_as, @remaining)
 
-  // A copy has no bearing on whether earlier issues are covered.
+  // A copy can use up the cover of later issues, and has no other bearing on it.
+  claim every date: Date {
+    rules.is_covered(old self, date) or not rules.is_covered(self, date)
+  }
+
   claim every date: Date {
     if date <= delivery.issue.date {
       rules.is_covered(self, date) == rules.is_covered(old self, date)
@@ -136,6 +142,7 @@ pub fn Account.mail(edit self, calendar: [Issue], mailing: Date) {
   claim rules.sends_only_what_is_owed(old self, self, calendar, mailing)
   claim rules.charges_fairly(old self, self)
   claim rules.sends_oldest_first(old self, self, calendar)
+  claim rules.marks_the_new_copies(old self, self, mailing)
   claim rules.leaves_nothing_owed(self, calendar, mailing)
   claim rules.withholds_nothing_paid_for(self, calendar, mailing)
 
@@ -145,11 +152,13 @@ pub fn Account.mail(edit self, calendar: [Issue], mailing: Date) {
   spec before = self
   for at, issue in calendar {
     invariant rules.only_adds_copies(before, self)
+    invariant every date: Date { rules.is_owed(before, date) or not rules.is_owed(self, date) }
     invariant every i in before.received.size..@received.size {
       any k in 0..at { calendar[k] == @received[i].issue }
     }
 
     invariant rules.sends_only_what_is_owed(before, self, calendar, mailing)
+    invariant rules.marks_the_new_copies(before, self, mailing)
     invariant rules.charges_fairly(before, self)
     invariant rules.leaves_nothing_owed(self, calendar[..at], mailing)
     invariant rules.sends_oldest_first(before, self, calendar)

@@ -2,6 +2,7 @@
 import time { Date }
 import ./account { Account }
 import ./calendar { Calendar }
+import ./rules
 
 pub data Subscriber { id: Text, name: Text, address: Text, account: Account }
 
@@ -12,6 +13,8 @@ pub data SkippedIssue { date: Date }
 
 // An issue's mailing is closed once it, or a later one, is on record.
 pub fn Books.is_closed(self, mailing: Date) -> Bool {
+  claim result == rules.is_closed(self, mailing)
+
   @subscribers.any(subscriber => {
     subscriber.account.received.any(delivery => delivery.mailing is some(date) and date >= mailing)
   })
@@ -19,6 +22,11 @@ pub fn Books.is_closed(self, mailing: Date) -> Bool {
 
 // Without this check, a mistyped issue would send and deduct every issue up to that one.
 fn Books.first_skipped_issue(self, mailing: Date) -> Date? {
+  claim match result {
+    some(date) => rules.is_first_skipped(self, mailing, date)
+    none => not rules.skips_an_issue(self, mailing)
+  }
+
   for issue in @calendar.issues {
     if issue.date >= mailing or @is_closed(issue.date) { continue }
     if @subscribers.any(subscriber => subscriber.account.is_due(issue)) { return issue.date }
@@ -29,25 +37,51 @@ fn Books.first_skipped_issue(self, mailing: Date) -> Date? {
 
 // Sends everybody what they're due, up to the issue that's dated `mailing`.
 pub fn Books.mail(edit self, mailing: Date) {
+  spec before = old self
+  spec is_rerun = rules.is_closed(before, mailing)
+
   // A rerun changes nothing, whatever has been edited since, and nor does a refusal.
-  claim if (old self).is_closed(mailing) { succeeds and identical(self, old self) }
-  claim if fails { identical(self, old self) }
+  claim if is_rerun or fails { identical(self, before) }
+
+  // It refuses only to skip an issue, and then names the one to send first.
+  claim fails == (not is_rerun and rules.skips_an_issue(before, mailing))
+  claim if fails SkippedIssue { date } { rules.is_first_skipped(before, mailing, date) }
+
+  // Only accounts change, and each keeps the rules.
+  claim identical(@calendar, before.calendar) and @subscribers.size == before.subscribers.size
+  claim every i, subscriber in @subscribers {
+    was = before.subscribers[i]
+    (subscriber.id, subscriber.name, subscriber.address) == (was.id, was.name, was.address)
+      and rules.does_no_wrong(was.account, subscriber.account, @calendar.issues, mailing)
+  }
 
   // A run that sends anything closes the mailing, so that the next one is a rerun.
-  claim @subscribers.size == old @subscribers.size
-  claim every i in 0..@subscribers.size {
-    @subscribers[i].account.received == (old @subscribers)[i].account.received
-      or @is_closed(mailing)
+  claim every i, subscriber in @subscribers {
+    subscriber.account.received == before.subscribers[i].account.received
+      or rules.is_closed(self, mailing)
+  }
+
+  // A mistyped issue can't deduct months at once: a back issue is one whose mailing was closed.
+  claim every i, subscriber in @subscribers {
+    every k in before.subscribers[i].account.received.size..subscriber.account.received.size {
+      date = subscriber.account.received[k].issue.date
+      date == mailing or rules.is_closed(before, date)
+    }
+  }
+
+  // The copies that go on the list and in the history are just the ones that a first run adds.
+  claim if not is_rerun {
+    every i, subscriber in @subscribers {
+      subscriber.account.received
+        == before.subscribers[i].account.received + rules.copies_sent(subscriber.account, mailing)
+    }
   }
 
   // A first run leaves nobody waiting for an issue, unless they're suspended.
-  claim if succeeds and not (old self).is_closed(mailing) {
+  claim if succeeds and not is_rerun {
     every subscriber in @subscribers {
-      every issue in @calendar.issues {
-        if issue.date <= mailing and not subscriber.account.is_suspended_on(mailing) {
-          not subscriber.account.is_due(issue)
-        }
-      }
+      rules.leaves_nothing_owed(subscriber.account, @calendar.issues, mailing)
+        and rules.withholds_nothing_paid_for(subscriber.account, @calendar.issues, mailing)
     }
   }
 

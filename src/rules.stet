@@ -1,7 +1,8 @@
 // What a subscriber can expect of a mailing, in their own words, for the claims to use. These read
 // only an account's fields. Keep them apart from the code, so that one slip can't change both.
 import time { Date }
-import ./account { Account, Issue }
+import ./account { Account, Delivery, Issue }
+import ./books { Books }
 
 pub spec fn is_away(account: Account, date: Date) -> Bool {
   any suspension in account.suspensions {
@@ -32,6 +33,10 @@ pub spec fn is_missing(account: Account, date: Date) -> Bool {
 
 pub spec fn is_owed(account: Account, date: Date) -> Bool {
   account.remaining > 0 and is_missing(account, date)
+}
+
+pub spec fn copies_sent(account: Account, mailing: Date) -> [Delivery] {
+  account.received.filter(delivery => delivery.mailing == mailing)
 }
 
 // Nothing that I bought, asked for or was sent before is changed.
@@ -65,6 +70,7 @@ pub spec fn sends_only_what_is_owed(
       and not is_away(after, delivery.issue.date)
       and (any subscription in after.subscriptions { subscription.start <= delivery.issue.date })
       and is_covered(after, delivery.issue.date)
+      and is_owed(before, delivery.issue.date)
   }
 }
 
@@ -89,6 +95,27 @@ pub spec fn sends_oldest_first(before: Account, after: Account, calendar: [Issue
   }
 }
 
+// On a mailing's first run, the copies that are marked with its date are just those that it adds.
+pub spec fn marks_the_new_copies(before: Account, after: Account, mailing: Date) -> Bool {
+  if every delivery in before.received { delivery.mailing != mailing } {
+    after.received == before.received + copies_sent(after, mailing)
+  }
+}
+
+// The rules above that even a rerun or a refusal keeps.
+pub spec fn does_no_wrong(
+  before: Account,
+  after: Account,
+  calendar: [Issue],
+  mailing: Date,
+) -> Bool {
+  only_adds_copies(before, after)
+    and waits_out_suspension(before, after, mailing)
+    and sends_only_what_is_owed(before, after, calendar, mailing)
+    and charges_fairly(before, after)
+    and sends_oldest_first(before, after, calendar)
+}
+
 // Unless I'm suspended, I'm left waiting for no issue that's out by now.
 pub spec fn leaves_nothing_owed(after: Account, calendar: [Issue], mailing: Date) -> Bool {
   every issue in calendar {
@@ -107,6 +134,33 @@ pub spec fn withholds_nothing_paid_for(after: Account, calendar: [Issue], mailin
           <= after.subscriptions.filter(each => each.start > issue.date).sum(each => each.issues)
     }
   }
+}
+
+// Somebody was sent a copy with this mailing, or with a later one.
+pub spec fn is_closed(books: Books, mailing: Date) -> Bool {
+  any subscriber in books.subscribers {
+    any delivery in subscriber.account.received {
+      delivery.mailing is some(date) and mailing <= date
+    }
+  }
+}
+
+// Somebody is owed the issue with this date, which has yet to have its own mailing.
+pub spec fn is_waiting(books: Books, date: Date) -> Bool {
+  not is_closed(books, date)
+    and any subscriber in books.subscribers { is_owed(subscriber.account, date) }
+}
+
+pub spec fn skips_an_issue(books: Books, mailing: Date) -> Bool {
+  any issue in books.calendar.issues { issue.date < mailing and is_waiting(books, issue.date) }
+}
+
+// Sending the issue with this date would skip none, so a refusal is never a dead end.
+pub spec fn is_first_skipped(books: Books, mailing: Date, date: Date) -> Bool {
+  (any issue in books.calendar.issues { issue.date == date })
+    and date < mailing
+    and is_waiting(books, date)
+    and not skips_an_issue(books, date)
 }
 
 pub proof fn nothing_owed_means_nothing_withheld(after: Account, calendar: [Issue], mailing: Date) {

@@ -2,16 +2,31 @@
 import csv
 import time { Date }
 import unicode
-import ./books { Books }
+import ./account { Delivery }
+import ./books { Books, Subscriber }
+import ./rules
 
 // The first row has the headings.
-pub type Report { rows: List<List<Text>> }
+pub type Report { pub readonly rows: List<List<Text>> }
 
 // Has a row for each copy, with a subscriber's copies next to each other.
 pub fn mailing_list(books: Books, mailing: Date) -> Report {
+  claim is_list_of(result.rows, rules.all_copies(books.subscribers, mailing), books, mailing)
+
   var rows: List<List<Text>> = [["subscriber", "name", "address", "issue", "kind", "charged"]]
-  for subscriber in books.subscribers {
-    for delivery in subscriber.account.sent_with(mailing) {
+  for at, subscriber in books.subscribers {
+    invariant is_list_of(rows, rules.all_copies(books.subscribers[..at], mailing), books, mailing)
+
+    spec earlier = rules.all_copies(books.subscribers[..at], mailing)
+    sent = subscriber.account.sent_with(mailing)
+    for done, delivery in sent {
+      invariant is_list_of(
+        rows,
+        earlier + sent[..done].map(each => (subscriber, each)),
+        books,
+        mailing,
+      )
+
       rows.push([
         subscriber.id,
         subscriber.name,
@@ -26,7 +41,39 @@ pub fn mailing_list(books: Books, mailing: Date) -> Report {
   Report { rows }
 }
 
+// Below the headings there's one row for each of these copies, and no other.
+spec fn is_list_of(
+  rows: [List<Text>],
+  copies: [(Subscriber, Delivery)],
+  books: Books,
+  mailing: Date,
+) -> Bool {
+  rows.size == 1 + copies.size
+    and rows[0] == ["subscriber", "name", "address", "issue", "kind", "charged"]
+    and every i in 0..copies.size {
+      (subscriber, delivery) = copies[i]
+      rows[i + 1] is [id, name, address, issue, kind, charged]
+        and id == subscriber.id
+        and name == subscriber.name
+        and address == subscriber.address
+        and books.calendar.names.get(delivery.issue.date) == issue
+        and kind == (if delivery.issue.date == mailing { "current" } else { "back issue" })
+        and charged.bytes == signed_decimal(delivery.charged)
+    }
+}
+
 pub fn entitlements(books: Books) -> Report {
+  claim result.rows.size == 1 + books.subscribers.size
+  claim result.rows[0] == ["subscriber", "name", "bought", "used", "remaining"]
+  claim every i, subscriber in books.subscribers {
+    result.rows[i + 1] is [id, name, bought, used, remaining]
+      and id == subscriber.id
+      and name == subscriber.name
+      and bought.bytes == signed_decimal(subscriber.account.bought)
+      and used.bytes == signed_decimal(subscriber.account.used)
+      and remaining.bytes == signed_decimal(subscriber.account.remaining)
+  }
+
   var rows: List<List<Text>> = [["subscriber", "name", "bought", "used", "remaining"]]
   for subscriber in books.subscribers {
     account = subscriber.account

@@ -2,7 +2,7 @@
 // only an account's fields. Keep them apart from the code, so that one slip can't change both.
 import time { Date }
 import ./account { Account, Delivery, Issue }
-import ./books { Books }
+import ./books { Books, Subscriber }
 
 pub spec fn is_away(account: Account, date: Date) -> Bool {
   any suspension in account.suspensions {
@@ -134,6 +134,13 @@ pub spec fn withholds_nothing_paid_for(after: Account, calendar: [Issue], mailin
           <= after.subscriptions.filter(each => each.start > issue.date).sum(each => each.issues)
     }
   }
+}
+
+// Each copy that's on record as part of this mailing, with whom it's for.
+pub spec fn all_copies(subscribers: [Subscriber], mailing: Date) -> [(Subscriber, Delivery)] {
+  subscribers.flat_map(subscriber => {
+    copies_sent(subscriber.account, mailing).map(delivery => (subscriber, delivery))
+  })
 }
 
 // Somebody was sent a copy with this mailing, or with a later one.

@@ -31,6 +31,8 @@ pub fn add_to_history(folder: Path, mailings: Sheet, text: Str) {
   }
 
   claim if succeeds and not text.is_empty() { Snapshot.replace_if_unchanged returned _ }
+  claim if succeeds and text.is_empty() { io.sync_parent returned _ }
+  claim never uses files except [Snapshot.replace_if_unchanged, io.sync_parent]
 
   path: Path = "{folder}/mailings.csv"
   if text.is_empty() {

@@ -4,7 +4,9 @@ import system
 import time { Date }
 import ./books { Books, SkippedIssue }
 import ./folder
+import ./records { Records }
 import ./reports
+import ./rules
 import ./sheet { Mistake }
 
 // Builds a magazine issue's mailing list, and works out what each subscriber is still owed.
@@ -18,6 +20,9 @@ Command is cli.Cli
 // A list is written only after its mailing is on record, so a crash can't leave one that isn't.
 claim before folder.save_report(_, _, _) { folder.add_to_history returned _ }
 claim never uses files except [files.read, folder.lock, folder.add_to_history, folder.save_report]
+claim never uses folder.save_report except [save_reports]
+claim never uses folder.add_to_history except [send]
+claim never uses save_reports except [send]
 
 fn main() -> u8 {
   command = cli.read<Command>("mailing") catch e { return cli.report(e) }
@@ -54,10 +59,29 @@ fn preview(place: Path, issue: Str) -> Text {
 }
 
 fn send(place: Path, issue: Str) -> Text {
-  // A rerun adds nothing to the history.
+  // The records are read once, under the lock, and a rerun adds nothing to them.
+  claim folder.read_records.calls.size <= 1 and folder.add_to_history.calls.size <= 1
+  claim before folder.read_records(_) { folder.lock returned _ }
   claim before folder.add_to_history(_, _, text) {
-    text.is_empty() or Books.is_closed returned false
+    text.is_empty()
+      or any Records.read_books(_) returned found {
+        found.calendar.find(issue) is some(wanted) and not rules.is_closed(found, wanted.date)
+      }
   }
+
+  // The reports are of the issue that was asked for, in just the books that are now on disk.
+  claim before save_reports(_, shown, date) { shown.calendar.find(issue)?.date == date }
+  claim before save_reports(_, shown, _) {
+    any folder.read_records(_) returned found {
+      any folder.add_to_history(_, history, text) returned _ {
+        history == found.mailings
+          and ((text.is_empty() and found.read_books() == shown)
+            or found.with_new_rows(text).read_books() == shown)
+      }
+    }
+  }
+
+  claim if succeeds { save_reports returned _ }
 
   _lock = folder.lock(place)
   records = folder.read_records(place)
@@ -87,6 +111,14 @@ fn send(place: Path, issue: Str) -> Text {
 // Returns the names of the files. The list is named by its date, since an issue's name, such as
 // 44/45, may not suit a file.
 fn save_reports(place: Path, books: Books, mailing: Date) -> Text {
+  claim before folder.save_report(_, name, text) {
+    if name == "entitlements.csv" {
+      text == reports.entitlements(books).for_spreadsheet()
+    } else {
+      text == reports.mailing_list(books, mailing).for_spreadsheet()
+    }
+  }
+
   list = reports.mailing_list(books, mailing).for_spreadsheet()
   list_file = folder.save_report(place, "mailing-list-{mailing}.csv", list)
   owed = reports.entitlements(books).for_spreadsheet()

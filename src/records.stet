@@ -47,6 +47,8 @@ pub fn Records.read_books(self) -> Books {
 // Returns the text to add to the past mailings, once `books` has made this mailing from these
 // records. It's read back first, so that the next run is sure to find the same books.
 pub fn Records.text_for_mailing(self, books: Books, mailing: Date) -> Text {
+  claim @with_new_rows(result).read_books() == books
+
   var rows = List<MailingRow>()
   for subscriber in books.subscribers {
     for delivery in subscriber.account.sent_with(mailing) {
@@ -61,14 +63,20 @@ pub fn Records.text_for_mailing(self, books: Books, mailing: Date) -> Text {
   }
 
   text = @mailings.text_to_append<MailingRow>(rows)
-  updated = Records {
-    ..self,
-    mailings: Sheet { ..@mailings, bytes: concat([@mailings.bytes, text]) },
+  read_back = @with_new_rows(text).read_books() catch _ {
+    panic("the new mailing can't be read back")
   }
 
-  read_back = updated.read_books() catch _ { panic("the new mailing can't be read back") }
   if read_back != books { panic("the new mailing doesn't read back as it was made") }
   text
+}
+
+// The records as the next run will find them, once `text` has been added to the past mailings.
+pub fn Records.with_new_rows(self, text: Str) -> Records {
+  claim result == Records { ..self, mailings: result.mailings }
+  claim result.mailings.bytes == @mailings.bytes + text.bytes
+
+  Records { ..self, mailings: Sheet { ..@mailings, bytes: concat([@mailings.bytes, text]) } }
 }
 
 fn Loader.add_issue(edit self, row: IssueRow) {

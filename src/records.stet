@@ -31,8 +31,18 @@ type Loader {
   subscribers: Map<Text, Subscriber> = Map(),
   subscription_ids: Set<Text> = Set(),
 }
+  claim every key, subscriber in @subscribers { key == unicode.name_key(subscriber.id) }
 
 pub fn Records.read_books(self) -> Books {
+  // An id has one account however it's spelled, or its owner could be sent an issue for each.
+  claim if succeeds {
+    every i, subscriber in result.subscribers {
+      every j in 0..i {
+        unicode.name_key(result.subscribers[j].id) != unicode.name_key(subscriber.id)
+      }
+    }
+  }
+
   var loader = Loader {}
   @issues.each_row<IssueRow>(row => loader.add_issue(row))
   @subscribers.each_row<SubscriberRow>(row => loader.add_subscriber(row))

@@ -4,7 +4,7 @@ import server/scenarios {
   CommandResult, check_all_or_nothing, check_concurrent, read_file, run_command, write_file,
 }
 
-import ./model { Edit, Model, Month }
+import ./model { Model, Month, Step }
 
 const example = embed "../example/"
 
@@ -148,32 +148,78 @@ test "two commands at once act as if one ran after the other" with scenarios {
   with_example(() => check_concurrent("send mag 44/45", other))
 }
 
-// Each edit is made before the mailing of the month that it's paired with.
-test "a year of edits and mailings matches a plain model" (edits: List<(Month, Edit)>)
+test "a year of edits and mailings matches a plain model" (steps: List<(Month, Step)>)
     with scenarios {
-  scenarios.run(main, autostart: false, () => {
-    var magazine = Model.new(), last_sent = 0
-    write_file("mag/mailings.csv", "mailing,subscriber,issue,charged\n")
-    for now in 1..=12 {
-      for (month, change) in edits {
-        if month == now { magazine.apply(change) }
-      }
-
-      for (name, text) in magazine.files() { write_file("mag/{name}", text) }
-
-      // An issue that went to nobody is still open, so it's sent again in case it has readers now.
-      for month in last_sent + 1..=now {
-        list = magazine.mail(month)
-        if not list.is_empty() { last_sent = month }
-        expect_sent(month, list, magazine.entitlements())
-        if month == now { expect_sent(month, list, magazine.entitlements()) }  // the rerun
-      }
-    }
-  })
+  scenarios.run(main, autostart: false, () => play_year(steps))
 }
 
-fn expect_sent(month: Int, list: [Text], entitlements: [Text]) {
-  expect run_command("send mag {month}").exit_code == 0
-  expect rows_of("mailing-list-{model.date_in(month)}.csv") == list
-  expect rows_of("entitlements.csv") == entitlements
+// Each step is taken before the mailing of the month that it's paired with.
+fn play_year(steps: [(Month, Step)]) {
+  var magazine = Model.new()
+  for now in 1..=12 {
+    for (month, step) in steps {
+      if month != now { continue }
+      match step {
+        :change(change) => magazine.apply(change)
+        :send(issue) => expect_send(edit magazine, issue)
+        :preview(issue) => expect_preview(magazine, issue)
+      }
+    }
+
+    // An issue that went to nobody is still open, so it's sent again in case it has readers now.
+    for month in magazine.last_mailing() + 1..now { expect_send(edit magazine, month) }
+    expect_send(edit magazine, now)
+    expect_send(edit magazine, now)  // the rerun
+  }
+}
+
+// Runs a command on the model's files, and returns what it printed, or none if it rightly refused.
+fn run_on(magazine: Model, command: Str, month: Month) -> Text? {
+  for (name, text) in magazine.files() { write_file("mag/{name}", text) }
+  result = run_command("{command} mag {month}")
+  if magazine.skipped_by(month) is some(skipped) {
+    expect result
+      == refusal("issue {skipped} hasn't been mailed yet: send it first, or add it to mailings.csv")
+    expect text_of("mailings.csv") == magazine.history()
+    return none
+  }
+
+  expect (result.exit_code, result.stderr) == (0, "")
+  result.stdout
+}
+
+fn expect_send(edit magazine: Model, month: Month) {
+  printed = run_on(magazine, "send", month) else return
+  status = if month <= magazine.last_mailing() {
+    "was already mailed"
+  } else {
+    "is recorded as sent"
+  }
+
+  magazine.mail(month)
+
+  expect printed.lines()[0] == "Issue {month} {status}: {magazine.summary(month)}."
+  expect text_of("mailings.csv") == magazine.history()
+  expect rows_of("mailing-list-{model.date_of(model.issue_day(month))}.csv") == magazine.list(month)
+  expect rows_of("entitlements.csv") == magazine.entitlements()
+}
+
+fn expect_preview(magazine: Model, month: Month) {
+  printed = run_on(magazine, "preview", month) else return
+  status = if month <= magazine.last_mailing() { "was already mailed:" } else { "would send" }
+  var mailed = copy magazine
+  mailed.mail(month)
+
+  parts = printed.split_text("\n\n").list()
+  expect parts[0] == "Issue {month} {status} {mailed.summary(month)}. Nothing was changed."
+  expect rows_on_screen(parts[1]) == mailed.list(month)
+  expect rows_on_screen(parts[2]) == mailed.entitlements()
+  expect text_of("mailings.csv") == magazine.history()
+}
+
+// Like `rows_of`, for a table whose columns are at least two spaces apart.
+fn rows_on_screen(table_text: Str) -> List<Text> {
+  table_text.lines()[1..].map(line => {
+    line.split_text("  ").filter(cell => not cell.is_blank()).map(cell => cell.trim()).join("|")
+  })
 }

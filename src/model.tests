@@ -1,71 +1,126 @@
 // A plain model of a year at a magazine with two readers, which calls none of the program's code.
-// Time is counted in months, and issue n comes out on the first of month n.
+// Issue n comes out on the 15th of month n.
 
 pub type Month = Int where 1 <= it <= 12
 pub type Reader = ann | bo
 type Term = Int where 0 <= it <= 6
+type Price = Int where 0 <= it <= 2
 
-// What the manager may change in the files before a mailing.
+// The day of an issue, or one on either side of it.
+type DayOfMonth = Int where 14 <= it <= 16
+pub type Day = (Month, DayOfMonth)
+
+// What the manager may change in the files between commands.
 pub type Edit =
-  | subscribe(Reader, start: Month, issues: Term)
-  | move_start(which: u8, start: Month)
-  | suspend(Reader, first: Month, last: Month?)
+  | subscribe(Reader, start: Day, issues: Term)
+  | move_start(which: u8, start: Day)
+  | change_term(which: u8, issues: Term)
+  | suspend(Reader, first: Day, last: Day?)
   | lift_latest_suspension
+  | send_by_hand(Reader, Month, charged: Price)
+  | move_house(Reader)
 
-type Bought { reader: Reader, start: Int, issues: Int }
-type Away { reader: Reader, first: Int, last: Int? }
-type Sent { reader: Reader, month: Int, charged: Int }
+// A command may name any issue, so it can be a rerun of an old one, or skip some.
+pub type Step = change(Edit) | send(Month) | preview(Month)
 
-pub type Model { bought: List<Bought> = [], away: List<Away> = [], sent: List<Sent> = [] }
+type Bought { reader: Reader, start: Day, issues: Int }
+type Away { reader: Reader, first: Day, last: Day? }
+type Sent { reader: Reader, month: Month, mailing: Month?, charged: Int }
+
+pub type Model {
+  bought: List<Bought> = [],
+  away: List<Away> = [],
+  sent: List<Sent> = [],
+  moves: List<Reader> = [],
+}
 
 pub fn Model.new() -> Model { Model {} }
 
-fn weight(month: Int) -> Int {
+fn weight(month: Month) -> Int {
   if month % 4 == 3 { 2 } else { 1 }
 }
 
-pub fn date_in(month: Int) -> Text { "2027-{month.zero_pad(2)}-01" }
+pub fn issue_day(month: Month) -> Day { (month, 15) }
 
+pub fn date_of(day: Day) -> Text { "2027-{day.0.zero_pad(2)}-{day.1}" }
+
+// An edit that would be a mistake in the files isn't made. records.tests has those.
 pub fn Model.apply(edit self, change: Edit) {
   match change {
     :subscribe(reader, start, issues) => @bought.push(Bought { reader, start, issues })
     :move_start(which, start) => if not @bought.is_empty() {
       @bought[Int(which) % @bought.size].start = start
     }
+    :change_term(which, issues) => if not @bought.is_empty() {
+      at = Int(which) % @bought.size
+      if @bought[at].issues - issues <= @left(@bought[at].reader) { @bought[at].issues = issues }
+    }
     :suspend(reader, first, last) => @away.push(match last {
-      some(other) => Away { reader, first: min(first, other), last: max(first, other) }
-      none => Away { reader, first, last: none }
+      some(other) if other < first => Away { reader, first: other, last: first }
+      else => Away { reader, first, last }
     })
     :lift_latest_suspension => _ = @away.pop()
+    :send_by_hand(reader, month, price) => if not @has(reader, month) {
+      charged = min(price, min(weight(month), @left(reader)))
+      @sent.push(Sent { reader, month, mailing: none, charged })
+    }
+    :move_house(reader) => @moves.push(reader)
   }
 }
 
-// The files that the manager keeps, each with its name.
+fn Model.address(self, reader: Reader) -> Text {
+  "{@moves.count(each => each == reader) + 1} {reader.name} St"
+}
+
+// The five files, each with its name. The calendar is newest first, to make the program sort it.
 pub fn Model.files(self) -> List<(Text, Text)> {
   var issues = "issue,date,counts_as\n"
-  for month in 1..=12 { issues += "{month},{date_in(month)},{weight(month)}\n" }
+  for month in reverse 1..13 {
+    issues += "{month},{date_of(issue_day(month))},{weight(month)}\n"
+  }
+
+  var subscribers = "subscriber,name,address\n"
+  for reader in Reader.all {
+    subscribers += "{reader.name},Dr {reader.name},{@address(reader)}\n"
+  }
 
   var subscriptions = "subscription,subscriber,start,issues\n"
   for id, each in @bought {
-    subscriptions += "{id},{each.reader.name},{date_in(each.start)},{each.issues}\n"
+    subscriptions += "{id},{each.reader.name},{date_of(each.start)},{each.issues}\n"
   }
 
   var suspensions = "subscriber,first_day,last_day\n"
   for each in @away {
-    last_day = if each.last is some(month) { date_in(month) } else { "" }
-    suspensions += "{each.reader.name},{date_in(each.first)},{last_day}\n"
+    last_day = if each.last is some(day) { date_of(day) } else { "" }
+    suspensions += "{each.reader.name},{date_of(each.first)},{last_day}\n"
   }
 
   [
     ("issues.csv", issues),
-    ("subscribers.csv", "subscriber,name,address\nann,N,A\nbo,N,A\n"),
+    ("subscribers.csv", subscribers),
     ("subscriptions.csv", subscriptions),
     ("suspensions.csv", suspensions),
+    ("mailings.csv", @history()),
   ]
 }
 
-fn Model.is_away(self, reader: Reader, month: Int) -> Bool {
-  @away.any(each => each.reader == reader and each.first <= month <= (each.last else 12))
+pub fn Model.history(self) -> Text {
+  var text = "mailing,subscriber,issue,charged\n"
+  for each in @sent {
+    mailing = if each.mailing is some(month) { "{month}" } else { "" }
+    text += "{mailing},{each.reader.name},{each.month},{each.charged}\n"
+  }
+
+  text
+}
+
+fn Model.is_away(self, reader: Reader, month: Month) -> Bool {
+  day = issue_day(month)
+  @away.any(each => each.reader == reader and each.first <= day <= (each.last else (12, 16)))
+}
+
+fn Model.has(self, reader: Reader, month: Month) -> Bool {
+  @sent.any(each => each.reader == reader and each.month == month)
 }
 
 fn Model.total_bought(self, reader: Reader) -> Int {
@@ -76,38 +131,79 @@ fn Model.total_used(self, reader: Reader) -> Int {
   @sent.filter(each => each.reader == reader).sum(each => each.charged)
 }
 
-// Replays each reader's year with a running credit, and sends what they should have had and
-// didn't. Returns the rows of the mailing list.
-pub fn Model.mail(edit self, now: Int) -> List<Text> {
-  var rows = List<Text>()
-  for reader in Reader.all {
-    if @is_away(reader, now) { continue }
+fn Model.left(self, reader: Reader) -> Int { @total_bought(reader) - @total_used(reader) }
 
-    var credit = 0
-    for month in 1..=now {
+// Replays the reader's year a day at a time, with a running credit, up to this month's issue.
+fn Model.has_credit_for(self, reader: Reader, wanted: Month) -> Bool {
+  var credit = 0
+  for month in 1..=wanted {
+    for day in 14..=16 {
       for each in @bought {
-        if each.reader == reader and each.start == month { credit += each.issues }
+        if each.reader == reader and each.start == (month, day) { credit += each.issues }
       }
 
-      left = @total_bought(reader) - @total_used(reader)
-      if @sent.first_where(each => each.reader == reader and each.month == month) is some(earlier) {
-        credit -= earlier.charged
-      } else if credit > 0 and left > 0 and not @is_away(reader, month) {
-        charged = if left == 1 { 1 } else { weight(month) }
-        credit -= charged
-        @sent.push(Sent { reader, month, charged })
-        kind = if month == now { "current" } else { "back issue" }
-        rows.push("{reader.name}|N|A|{month}|{kind}|{charged}")
+      if (month, day) == issue_day(wanted) { break }
+      for each in @sent {
+        if each.reader == reader and issue_day(each.month) == (month, day) {
+          credit -= each.charged
+        }
       }
     }
   }
 
-  rows
+  credit > 0
+}
+
+fn Model.should_get(self, reader: Reader, month: Month) -> Bool {
+  not @has(reader, month)
+    and not @is_away(reader, month)
+    and @left(reader) > 0
+    and @has_credit_for(reader, month)
+}
+
+// The latest mailing that went to anybody, or 0. It and all before it are over.
+pub fn Model.last_mailing(self) -> Int { @sent.map(each => Int(each.mailing else 0)).max() else 0 }
+
+// The issue that has to be sent before this one can be.
+pub fn Model.skipped_by(self, now: Month) -> Month? {
+  for month in @last_mailing() + 1..now {
+    if Reader.all.any(reader => @should_get(reader, month)) { return month }
+  }
+
+  none
+}
+
+pub fn Model.mail(edit self, now: Month) {
+  if now <= @last_mailing() { return }
+  for reader in Reader.all {
+    if @is_away(reader, now) { continue }
+    for month in 1..=now {
+      if @should_get(reader, month) {
+        charged = if @left(reader) == 1 { 1 } else { weight(month) }
+        @sent.push(Sent { reader, month, mailing: now, charged })
+      }
+    }
+  }
+}
+
+pub fn Model.list(self, now: Month) -> List<Text> {
+  @sent.filter(each => each.mailing == now).map(each => {
+    id = each.reader.name
+    kind = if each.month == now { "current" } else { "back issue" }
+    "{id}|Dr {id}|{@address(each.reader)}|{each.month}|{kind}|{each.charged}"
+  })
+}
+
+pub fn Model.summary(self, now: Month) -> Text {
+  copies = @sent.filter(each => each.mailing == now)
+  back = copies.count(each => each.month != now).with_noun("back issue", "back issues")
+  readers = Set.of(copies.map(each => each.reader)).size.with_noun("subscriber", "subscribers")
+  "{copies.size.with_noun("copy", "copies")} ({back}) to {readers}"
 }
 
 pub fn Model.entitlements(self) -> List<Text> {
   Reader.all.map(reader => {
-    (bought, used) = (@total_bought(reader), @total_used(reader))
-    "{reader.name}|N|{bought}|{used}|{bought - used}"
+    id = reader.name
+    "{id}|Dr {id}|{@total_bought(reader)}|{@total_used(reader)}|{@left(reader)}"
   })
 }

@@ -153,6 +153,17 @@ test "a year of edits and mailings matches a plain model" (steps: List<(Month, S
   scenarios.run(main, autostart: false, () => play_year(steps))
 }
 
+// A quick run may give the test above only a few short lists, but it always plays all of these.
+test "forty busy years match the model" with scenarios {
+  for seed in 0..40 {
+    scenarios.run(main, autostart: false, () => play_year(model.busy_year(u64(seed))))
+  }
+}
+
+test "any busy year matches the model" (seed: u64) with scenarios {
+  scenarios.run(main, autostart: false, () => play_year(model.busy_year(seed)))
+}
+
 // Each step is taken before the mailing of the month that it's paired with.
 fn play_year(steps: [(Month, Step)]) {
   var magazine = Model.new()

@@ -1,5 +1,6 @@
 // A plain model of a year at a magazine with two readers, which calls none of the program's code.
 // Issue n comes out on the 15th of month n.
+import random
 
 pub type Month = Int where 1 <= it <= 12
 pub type Reader = ann | bo
@@ -22,6 +23,35 @@ pub type Edit =
 
 // A command may name any issue, so it can be a rerun of an old one, or skip some.
 pub type Step = change(Edit) | send(Month) | preview(Month)
+
+// Generated lists are often too short for their steps to meet. This draws four steps a month, with
+// dates mostly close to that month.
+pub fn busy_year(seed: u64) -> List<(Month, Step)> {
+  var rng = random.new(seed), steps = List<(Month, Step)>()
+  for now in 1..=12 {
+    for _ in 0..4 { steps.push((now, draw_step(edit rng, now))) }
+  }
+
+  steps
+}
+
+fn draw_step(edit rng: random.Rng, now: Month) -> Step {
+  reader = Reader.all[rng.below(2)]
+  month = Month((now + rng.below(8) - 5).clamp(1, 12))
+  day: Day = (month, 14 + rng.below(3))
+  last_day: Day = (min(month + rng.below(3), 12), 14 + rng.below(3))
+  match rng.below(16) {
+    0..=2 => :change(:subscribe(reader, day, rng.below(5)))
+    3 | 4 => :change(:move_start(u8(rng.below(256)), day))
+    5 => :change(:change_term(u8(rng.below(256)), rng.below(7)))
+    6 | 7 => :change(:suspend(reader, day, if rng.below(6) == 0 { none } else { last_day }))
+    8 => :change(:lift_latest_suspension)
+    9 | 10 => :change(:send_by_hand(reader, month, rng.below(3)))
+    11 => :change(:move_house(reader))
+    12 | 13 => :send(month)
+    else => :preview(month)
+  }
+}
 
 type Bought { reader: Reader, start: Day, issues: Int }
 type Away { reader: Reader, first: Day, last: Day? }

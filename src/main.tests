@@ -234,3 +234,64 @@ fn rows_on_screen(table_text: Str) -> List<Text> {
     line.split_text("  ").filter(cell => not cell.is_blank()).map(cell => cell.trim()).join("|")
   })
 }
+
+// Characters that mean something to CSV, to a spreadsheet or to the matching of names.
+const awkward: List<Text> = [
+  ",",
+  "\"",
+  "\n",
+  "\r",
+  "\r\n",
+  " ",
+  "\t",
+  "\u{a0}",
+  "\u{feff}",
+  "=",
+  "-",
+  "'",
+  "İ",
+  "e\u{301}",
+]
+
+test "awkward text reaches the list as it was typed, and the history still reads back"
+    with scenarios {
+  piece = each(awkward)
+  text = each("{piece}x", "x{piece}x", "x{piece}")
+  scenarios.run(main, autostart: false, () => expect_text_survives(text))
+}
+
+test "any text reaches the list as it was typed, and the history still reads back" (text: Text)
+    with scenarios {
+  scenarios.run(main, autostart: false, () => expect_text_survives("{text}x"))
+}
+
+// Uses `text` as a subscriber's id, name and address, and as the name of a back issue.
+fn expect_text_survives(text: Str) {
+  cell = "\"{text.replace("\"", "\"\"")}\""
+  write_file(
+    "mag/issues.csv",
+    "issue,date,counts_as\n{cell},2026-11-01,1\n2,2026-12-01,1\n3,2027-01-01,2\n",
+  )
+  write_file("mag/subscribers.csv", "subscriber,name,address\n{cell},{cell},{cell}\n")
+  write_file(
+    "mag/subscriptions.csv",
+    "subscription,subscriber,start,issues\nS,{cell},2026-11-01,6\n",
+  )
+  write_file("mag/suspensions.csv", "subscriber,first_day,last_day\n")
+  write_file("mag/mailings.csv", "mailing,subscriber,issue,charged\n2,{cell},2,1\n")
+
+  typed: Text = text.trim_chars(ascii_set(" \t"))
+  for outcome in ["is recorded as sent", "was already mailed"] {
+    expect run_command("send mag 3").stdout.starts_with("Issue 3 {outcome}: 2 copies ")
+    expect cells_of(january_list) == [
+      [typed, typed, typed, typed, "back issue", "1"],
+      [typed, typed, typed, "3", "current", "2"],
+    ]
+    expect cells_of("entitlements.csv") == [[typed, typed, "6", "4", "2"]]
+  }
+}
+
+// A report's cells after the headings, without the marks that keep them from running as formulas.
+fn cells_of(name: Str) -> List<List<Text>> {
+  csv.rows(text_of("out/{name}"), ',')[1..].map(row => row.map(cell => csv.unescape_formula(cell)))
+}

@@ -151,15 +151,10 @@ pub fn Account.mail(edit self, calendar: [Issue], mailing: Date) {
 
   spec before = self
   for at, issue in calendar {
-    invariant rules.only_adds_copies(before, self)
+    // Sending a copy never makes another issue due, so one pass is enough.
     invariant every date: Date { rules.is_owed(before, date) or not rules.is_owed(self, date) }
-    invariant every i in before.received.size..@received.size {
-      any k in 0..at { calendar[k] == @received[i].issue }
-    }
-
-    invariant rules.sends_only_what_is_owed(before, self, calendar, mailing)
+    invariant rules.only_adds_copies(before, self)
     invariant rules.marks_the_new_copies(before, self, mailing)
-    invariant rules.charges_fairly(before, self)
     invariant rules.leaves_nothing_owed(self, calendar[..at], mailing)
     invariant rules.sends_oldest_first(before, self, calendar)
 

@@ -50,26 +50,55 @@ you send, so that you don't save an old copy over the new one.
 
 ## What's proved, and what's tested
 
-Proved of the accounts, for any subscriptions, suspensions and history:
+The rules are written out in src/rules.stet, apart from the code that they judge.
 
-- No account holds the same issue twice.
+**Proved of every account,** for any subscriptions, suspensions and history:
+
+- No id has two accounts, and no account holds the same issue twice.
 - Issues bought equal issues used plus issues remaining, none of which is negative, and a renewal
   adds exactly its issues to what's left.
-- A mailing sends nothing to someone who's suspended on its date. It sends no issue that's dated
-  inside a suspension, before the subscriber's first start or after the mailing.
-- Each copy that it sends costs what the issue counts as, or else costs the subscriber's last issue.
-- If all of someone's subscriptions had started by an issue's date, a mailing leaves that issue out
-  only because of a suspension, or because they have it already or have nothing left.
-- A mailing that has sent anything changes no account when it's run again.
 
-Proved of the files: recording a mailing only adds to the end of mailings.csv, a list is written
-only after that step has succeeded, and `preview` writes nothing.
+**Proved of a mailing,** for every subscriber:
 
-Checked on every run: the new rows of mailings.csv read back as the same accounts, before they're
-saved.
+- It only adds copies. The calendar, names, addresses, subscriptions, suspensions and earlier copies
+  are left alone.
+- It sends nothing to someone who's suspended on its date.
+- It sends only issues that are in the calendar, dated no later than itself, outside any suspension
+  and *covered*. That means that the subscriptions that had started by the issue's date weren't used
+  up by earlier issues, so nothing goes out from before a first start or from a gap.
+- On its first run, someone who isn't suspended gets every such issue that they lack, oldest first,
+  until they have nothing left. If an issue that's out is withheld and no suspension is the reason,
+  they have no more left than their subscriptions that start after it add up to. That includes a
+  backdated start for someone who has also renewed.
+- Each copy costs what the issue counts as, except that the last may cost just their last issue.
+- Once it or a later mailing has sent anything, running it again changes no account.
+- Otherwise it's refused exactly when somebody is due an earlier issue that's later than the last
+  mailing. The refusal changes no account, and names the earliest such issue.
 
-Only tested: which issues fall in a gap between subscriptions, that the oldest go first, the
-refusal to skip an issue, reading the files and what the two reports say. Generated years of edits
-and mailings are compared with a separate model. Kills, power cuts, disk failures and two runs at
-once are simulated. With 10,000 subscribers and a million past copies, a run takes about 1.5
-seconds and 400 MB.
+**Proved of the two reports,** as tables of cells:
+
+- The mailing list has one row for each copy that's marked with that mailing, and no other. Each has
+  its own subscriber's id, name and address, and the copy's issue, kind and charge. On a first run,
+  those are just the copies that the run added.
+- The entitlements have one row for each subscriber, with their account's own three figures.
+
+**Proved of the files:** recording a mailing only adds to the end of mailings.csv, and a rerun adds
+nothing. The reports are written only after that step has succeeded, and for the issue that was
+asked for. `preview` writes nothing.
+
+**Checked on every first run of `send`:** the new rows of mailings.csv read back as the same
+accounts that the reports are made from. If they didn't, it would stop before saving anything. It's
+proved that the check can't be skipped.
+
+**Only tested:**
+
+- Reading the files into accounts, and finding the mistakes in them. The proofs start from what was
+  read, and know a person only by their id, so someone who's entered under two ids gets two copies.
+- That the two commands run the mailing, and that `send` writes both reports, under the right names.
+- Turning the reports into CSV or a table on the screen, the counts that are printed, the messages
+  and the exit codes.
+- Kills, power cuts, disk failures and two runs at once, which are simulated.
+
+Years of edits, copies sent by hand, previews, reruns and skipped issues are run through the command
+and compared with a separate model. Forty of them are the same in every run, and more are generated.
+With 10,000 subscribers and a million past copies, `send` takes a few seconds and about 400 MB.

@@ -127,6 +127,48 @@ test "a refused mailing writes nothing" with scenarios {
   })
 }
 
+test "an issue that nobody is due isn't called recorded, has no list, and can be sent later"
+    with scenarios {
+  with_example(() => {
+    (history, suspensions) = (text_of("mailings.csv"), text_of("suspensions.csv"))
+    for id in ["ann", "cleo", "dev"] { add_line("suspensions.csv", "{id},2026-12-20,") }
+    expect run_command("send mag 44/45") == CommandResult {
+      stdout: """
+        Issue 44/45 has nobody to go to, so nothing was recorded and there's no list.
+        Wrote out/entitlements.csv.
+
+        """,
+    }
+
+    expect (text_of("mailings.csv"), text_of("out/{january_list}")) == (history, "(missing)")
+    expect rows_of("entitlements.csv").first() == "ann|Ann Reyes|10|3|7"
+
+    write_file("mag/suspensions.csv", suspensions)
+    expect run_command("send mag 44/45").stdout.starts_with("Issue 44/45 is recorded as sent: 5 ")
+  })
+}
+
+fn passed_over(issue: Str) -> CommandResult {
+  refusal(
+    "issue {issue} has no mailing on record, and a later issue has gone out: "
+      + "check its date in issues.csv, or leave it to go as a back issue"
+  )
+}
+
+test "an issue that's dated before the last mailing, but never had its own, isn't called mailed"
+    with scenarios {
+  command = each("send", "preview")
+  with_example(() => {
+    _ = run_command("send mag 44/45")
+    history = text_of("mailings.csv")
+    write_file("mag/issues.csv", text_of("issues.csv").replace("46,2027-03-01", "46,2026-03-01"))
+
+    expect run_command("{command} mag 46") == passed_over("46")
+    expect text_of("mailings.csv") == history
+    expect read_file("mag/out/mailing-list-2026-03-01.csv") is none
+  })
+}
+
 test "if the list can't be written, the manager is told that the mailing is on record"
     with scenarios {
   with_example(() => {

@@ -119,6 +119,11 @@ fn save_reports(place: Path, books: Books, mailing: Date) -> Text {
     }
   }
 
+  // There's no list for a mailing that isn't on record.
+  claim before folder.save_report(_, name, _) {
+    name == "entitlements.csv" or rules.is_on_record(books, mailing)
+  }
+
   list = reports.mailing_list(books, mailing).for_spreadsheet()
   list_file = folder.save_report(place, "mailing-list-{mailing}.csv", list)
   owed = reports.entitlements(books).for_spreadsheet()

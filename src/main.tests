@@ -230,9 +230,8 @@ fn play_year(steps: [(Month, Step)]) {
 fn run_on(magazine: Model, command: Str, month: Month) -> Text? {
   for (name, text) in magazine.files() { write_file("mag/{name}", text) }
   result = run_command("{command} mag {month}")
-  if magazine.skipped_by(month) is some(skipped) {
-    expect result
-      == refusal("issue {skipped} hasn't been mailed yet: send it first, or add it to mailings.csv")
+  if refusal_of(magazine, month) is some(expected) {
+    expect result == expected
     expect text_of("mailings.csv") == magazine.history()
     return none
   }
@@ -241,25 +240,37 @@ fn run_on(magazine: Model, command: Str, month: Month) -> Text? {
   result.stdout
 }
 
-fn expect_send(edit magazine: Model, month: Month) {
-  printed = run_on(magazine, "send", month) else return
-  status = if month <= magazine.last_mailing() {
-    "was already mailed"
-  } else {
-    "is recorded as sent"
+fn refusal_of(magazine: Model, month: Month) -> CommandResult? {
+  if month < magazine.last_mailing() and not magazine.is_on_record(month) {
+    return passed_over("{month}")
   }
 
+  skipped = try magazine.skipped_by(month)
+  refusal("issue {skipped} hasn't been mailed yet: send it first, or add it to mailings.csv")
+}
+
+fn expect_send(edit magazine: Model, month: Month) {
+  printed = run_on(magazine, "send", month) else return
+  status = if magazine.is_on_record(month) { "was already mailed" } else { "is recorded as sent" }
   magazine.mail(month)
 
-  expect printed.lines()[0] == "Issue {month} {status}: {magazine.summary(month)}."
+  list = "mailing-list-{model.date_of(model.issue_day(month))}.csv"
+  if magazine.is_on_record(month) {
+    expect printed.lines()[0] == "Issue {month} {status}: {magazine.summary(month)}."
+    expect rows_of(list) == magazine.list(month)
+  } else {
+    expect printed.lines()[0]
+      == "Issue {month} has nobody to go to, so nothing was recorded and there's no list."
+    expect read_file("mag/out/{list}") is none
+  }
+
   expect text_of("mailings.csv") == magazine.history()
-  expect rows_of("mailing-list-{model.date_of(model.issue_day(month))}.csv") == magazine.list(month)
   expect rows_of("entitlements.csv") == magazine.entitlements()
 }
 
 fn expect_preview(magazine: Model, month: Month) {
   printed = run_on(magazine, "preview", month) else return
-  status = if month <= magazine.last_mailing() { "was already mailed:" } else { "would send" }
+  status = if magazine.is_on_record(month) { "was already mailed:" } else { "would send" }
   var mailed = copy magazine
   mailed.mail(month)
 

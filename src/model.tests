@@ -194,6 +194,8 @@ fn Model.should_get(self, reader: Reader, month: Month) -> Bool {
 // The latest mailing that went to anybody, or 0. It and all before it are over.
 pub fn Model.last_mailing(self) -> Int { @sent.map(each => Int(each.mailing else 0)).max() else 0 }
 
+pub fn Model.is_on_record(self, now: Month) -> Bool { @sent.any(each => each.mailing == now) }
+
 // The issue that has to be sent before this one can be.
 pub fn Model.skipped_by(self, now: Month) -> Month? {
   for month in @last_mailing() + 1..now {

@@ -143,6 +143,13 @@ pub spec fn all_copies(subscribers: [Subscriber], mailing: Date) -> [(Subscriber
   })
 }
 
+// Somebody was sent a copy with this very mailing.
+pub spec fn is_on_record(books: Books, mailing: Date) -> Bool {
+  any subscriber in books.subscribers {
+    any delivery in subscriber.account.received { delivery.mailing == mailing }
+  }
+}
+
 // Somebody was sent a copy with this mailing, or with a later one.
 pub spec fn is_closed(books: Books, mailing: Date) -> Bool {
   any subscriber in books.subscribers {

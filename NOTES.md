@@ -30,7 +30,8 @@ SPEC.md leaves these open. Each says what the program does until the owner decid
   further than what's been used.
 - A copy that was sent stays charged as recorded, even if a suspension is later entered over it, or
   the start is moved past it.
-- An issue that went to nobody can be sent again until a later one has gone out. After that it
+- An issue that nobody is due isn't recorded and has no list, though the entitlements are written.
+  It can be sent again until a later one has gone out. After that both commands refuse it, and it
   only goes as a back issue.
 - A rerun, even of an old issue, uses today's names and addresses and writes today's entitlements.
 - The clock is never read. A mailing counts as happening on its issue's date.

@@ -71,9 +71,9 @@ The rules are written out in src/rules.stet, apart from the code that they judge
   they have no more left than their subscriptions that start after it add up to. That includes a
   backdated start for someone who has also renewed.
 - Each copy costs what the issue counts as, except that the last may cost just their last issue.
-- Once it or a later mailing has sent anything, running it again changes no account.
-- Otherwise it's refused exactly when somebody is due an earlier issue that's later than the last
-  mailing. The refusal changes no account, and names the earliest such issue.
+- Once it has sent anything, running it again changes no account.
+- Otherwise it's refused in just two cases, and then changes no account: a later issue has gone out,
+  or somebody is due an earlier issue that comes after the last mailing.
 
 **Proved of the two reports,** as tables of cells:
 
@@ -84,7 +84,7 @@ The rules are written out in src/rules.stet, apart from the code that they judge
 
 **Proved of the files:** recording a mailing only adds to the end of mailings.csv, and a rerun adds
 nothing. The reports are written only after that step has succeeded, and for the issue that was
-asked for. `preview` writes nothing.
+asked for. There's no list unless a copy is on record. `preview` writes nothing.
 
 **Checked on every first run of `send`:** the new rows of mailings.csv read back as the same
 accounts that the reports are made from. If they didn't, it would stop before saving anything. It's

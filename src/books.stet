@@ -11,8 +11,19 @@ pub data Books { calendar: Calendar, subscribers: List<Subscriber> }
 // An earlier issue has to have its own mailing first.
 pub data SkippedIssue { date: Date }
 
+// A later issue has gone out, so this one can only go as a back issue.
+pub data PassedOver {}
+
+pub fn Books.is_on_record(self, mailing: Date) -> Bool {
+  claim result == rules.is_on_record(self, mailing)
+
+  @subscribers.any(subscriber => {
+    subscriber.account.received.any(delivery => delivery.mailing == mailing)
+  })
+}
+
 // An issue's mailing is closed once it, or a later one, is on record.
-pub fn Books.is_closed(self, mailing: Date) -> Bool {
+fn Books.is_closed(self, mailing: Date) -> Bool {
   claim result == rules.is_closed(self, mailing)
 
   @subscribers.any(subscriber => {
@@ -38,13 +49,16 @@ fn Books.first_skipped_issue(self, mailing: Date) -> Date? {
 // Sends everybody what they're due, up to the issue that's dated `mailing`.
 pub fn Books.mail(edit self, mailing: Date) {
   spec before = old self
-  spec is_rerun = rules.is_closed(before, mailing)
+  spec is_rerun = rules.is_on_record(before, mailing)
 
   // A rerun changes nothing, whatever has been edited since, and nor does a refusal.
   claim if is_rerun or fails { identical(self, before) }
 
-  // It refuses only to skip an issue, and then names the one to send first.
-  claim fails == (not is_rerun and rules.skips_an_issue(before, mailing))
+  // It refuses only to go back behind the last mailing, or to skip an issue, which it then names.
+  claim fails
+    == (not is_rerun
+      and (rules.is_closed(before, mailing) or rules.skips_an_issue(before, mailing)))
+  claim if fails PassedOver { .. } { rules.is_closed(before, mailing) }
   claim if fails SkippedIssue { date } { rules.is_first_skipped(before, mailing, date) }
 
   // Only accounts change, and each keeps the rules.
@@ -55,10 +69,10 @@ pub fn Books.mail(edit self, mailing: Date) {
       and rules.does_no_wrong(was.account, subscriber.account, @calendar.issues, mailing)
   }
 
-  // A run that sends anything closes the mailing, so that the next one is a rerun.
+  // A run that sends anything is on record, so that the next one is a rerun.
   claim every i, subscriber in @subscribers {
     subscriber.account.received == before.subscribers[i].account.received
-      or rules.is_closed(self, mailing)
+      or rules.is_on_record(self, mailing)
   }
 
   // A mistyped issue can't deduct months at once: a back issue is one whose mailing was closed.
@@ -85,7 +99,8 @@ pub fn Books.mail(edit self, mailing: Date) {
     }
   }
 
-  if @is_closed(mailing) { return }
+  if @is_on_record(mailing) { return }
+  if @is_closed(mailing) { fail PassedOver {} }
   if @first_skipped_issue(mailing) is some(date) { fail SkippedIssue { date } }
   for edit subscriber in @subscribers { subscriber.account.mail(@calendar.issues, mailing) }
 }

@@ -45,7 +45,7 @@ test "an issue that nobody was due is closed by the next, and can still go as a 
   var books = books_with([2])
   books.mail(month(2))
   books.subscribers.push(subscriber_from(1))
-  books.mail(month(1))
+  expect books.mail(month(1)) fails PassedOver { .. }
   expect books.used() == [1, 0]
   books.mail(month(3))
   expect books.used() == [2, 3]

@@ -2,7 +2,7 @@ import cli
 import io
 import system
 import time { Date }
-import ./books { Books, SkippedIssue }
+import ./books { Books, PassedOver, SkippedIssue }
 import ./folder
 import ./records { Records }
 import ./reports
@@ -48,7 +48,7 @@ fn preview(place: Path, issue: Str) -> Text {
 
   var books = folder.read_records(place).read_books()
   mailing = date_of(books, issue)
-  status = if books.is_closed(mailing) { "was already mailed:" } else { "would send" }
+  status = if books.is_on_record(mailing) { "was already mailed:" } else { "would send" }
   mail(edit books, mailing)
 
   [
@@ -87,22 +87,27 @@ fn send(place: Path, issue: Str) -> Text {
   records = folder.read_records(place)
   var books = records.read_books()
   mailing = date_of(books, issue)
-  is_rerun = books.is_closed(mailing)
+  is_rerun = books.is_on_record(mailing)
   mail(edit books, mailing)
 
   new_rows = if is_rerun { "" } else { records.text_for_mailing(books, mailing) }
   folder.add_to_history(place, records.mailings, new_rows)
 
   written = save_reports(place, books, mailing) catch e {
-    Log.line("mailing: the mailing is on record, so run this command again to get its list")
+    if books.is_on_record(mailing) {
+      Log.line("mailing: the mailing is on record, so run this command again to get its list")
+    }
+
     fail e
   }
 
   summary = reports.summary(books, mailing)
   outcome = if is_rerun {
     "Issue {issue} was already mailed: {summary}.\nNothing more was deducted. Post this list only once."
-  } else {
+  } else if books.is_on_record(mailing) {
     "Issue {issue} is recorded as sent: {summary}."
+  } else {
+    "Issue {issue} has nobody to go to, so nothing was recorded and there's no list."
   }
 
   "{outcome}\nWrote {written}.\n"
@@ -124,11 +129,15 @@ fn save_reports(place: Path, books: Books, mailing: Date) -> Text {
     name == "entitlements.csv" or rules.is_on_record(books, mailing)
   }
 
-  list = reports.mailing_list(books, mailing).for_spreadsheet()
-  list_file = folder.save_report(place, "mailing-list-{mailing}.csv", list)
+  var written = List<Text>()
+  if books.is_on_record(mailing) {
+    list = reports.mailing_list(books, mailing).for_spreadsheet()
+    written.push(folder.save_report(place, "mailing-list-{mailing}.csv", list))
+  }
+
   owed = reports.entitlements(books).for_spreadsheet()
-  owed_file = folder.save_report(place, "entitlements.csv", owed)
-  "{list_file} and {owed_file}"
+  written.push(folder.save_report(place, "entitlements.csv", owed))
+  written.join(" and ")
 }
 
 fn date_of(books: Books, issue: Str) -> Date {
@@ -137,10 +146,19 @@ fn date_of(books: Books, issue: Str) -> Date {
 }
 
 fn mail(edit books: Books, mailing: Date) {
-  books.mail(mailing) catch SkippedIssue(skipped) {
-    name = books.calendar.name_on(skipped.date)
-    fail Mistake {
-      message: "issue {name} hasn't been mailed yet: send it first, or add it to mailings.csv",
+  books.mail(mailing) catch e {
+    message = match e {
+      SkippedIssue(skipped) => {
+        name = books.calendar.name_on(skipped.date)
+        "issue {name} hasn't been mailed yet: send it first, or add it to mailings.csv"
+      }
+      PassedOver(_) => {
+        name = books.calendar.name_on(mailing)
+        "issue {name} has no mailing on record, and a later issue has gone out: "
+          + "check its date in issues.csv, or leave it to go as a back issue"
+      }
     }
+
+    fail Mistake { message }
   }
 }

@@ -169,6 +169,26 @@ test "an issue that's dated before the last mailing, but never had its own, isn'
   })
 }
 
+fn lost_mailing(issue: Str, list: Str) -> CommandResult {
+  refusal(
+    "out/{list} lists copies of a mailing that isn't in mailings.csv (issue {issue}): "
+      + "if they were posted, put their rows back, and otherwise delete that list"
+  )
+}
+
+test "an old history that's saved over the new one doesn't get an issue mailed twice"
+    with scenarios {
+  with_example(() => {
+    old_history = text_of("mailings.csv")
+    _ = run_command("send mag 44/45")
+    list = text_of("out/{january_list}")
+    write_file("mag/mailings.csv", old_history)
+
+    expect run_command("send mag 44/45") == lost_mailing("44/45", january_list)
+    expect (text_of("mailings.csv"), text_of("out/{january_list}")) == (old_history, list)
+  })
+}
+
 test "if the list can't be written, the manager is told that the mailing is on record"
     with scenarios {
   with_example(() => {

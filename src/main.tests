@@ -189,6 +189,34 @@ test "an old history that's saved over the new one doesn't get an issue mailed t
   })
 }
 
+// The example's issues that have yet to be sent, each with the name of its list.
+const coming: List<(Text, Text)> = [
+  ("44/45", january_list),
+  ("46", "mailing-list-2027-03-01.csv"),
+  ("47", "mailing-list-2027-04-01.csv"),
+]
+
+test "whichever mailings the history loses, no command goes on while their lists are there"
+    with scenarios {
+  lost_bits = each(1..8)
+  lost = [0, 1, 2].filter(at => (lost_bits >> at) & 1 == 1).map(at => coming[at])
+  command = "{each("send", "preview")} mag {each("43", "44/45", "46", "47")}"
+  names = ["mailings.csv", "out/entitlements.csv"] + coming.map(((_, list)) => "out/{list}")
+  with_example(() => {
+    for (issue, _) in coming { expect run_command("send mag {issue}").exit_code == 0 }
+    for (issue, _) in lost { delete_mailing(issue) }
+    before = names.map(name => text_of(name))
+
+    expect run_command(command) == lost_mailing(lost[0].0, lost[0].1)
+    expect names.map(name => text_of(name)) == before
+  })
+}
+
+fn delete_mailing(issue: Str) {
+  kept = text_of("mailings.csv").lines().filter(line => not line.starts_with("{issue},"))
+  write_file("mag/mailings.csv", "{kept.join("\n")}\n")
+}
+
 test "if the list can't be written, the manager is told that the mailing is on record"
     with scenarios {
   with_example(() => {

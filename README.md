@@ -33,6 +33,10 @@ are written as 2027-01-31. You can add columns of your own.
 suspension, the issues that it held back become due. Close mailings.csv in your spreadsheet before
 you send, so that you don't save an old copy over the new one.
 
+**Keep the lists in out/ too.** If a list is there but its whole mailing has gone from mailings.csv,
+both commands stop and say so. Put the rows back from the list, with `mailing` filled in. If only
+some of a mailing's rows have gone, that isn't noticed, and those copies are sent again.
+
 ## What happens when
 
 - **Someone renews.** Add a subscription that starts on the day they paid. It adds to what's left.
@@ -73,7 +77,7 @@ The rules are written out in src/rules.stet, apart from the code that they judge
 - Each copy costs what the issue counts as, except that the last may cost just their last issue.
 - Once it has sent anything, running it again changes no account.
 - Otherwise it's refused in just two cases, and then changes no account: a later issue has gone out,
-  or somebody is due an earlier issue that comes after the last mailing.
+  or somebody is due an earlier issue that comes after the last mailing. The earliest is named.
 
 **Proved of the two reports,** as tables of cells:
 
@@ -94,6 +98,7 @@ proved that the check can't be skipped.
 
 - Reading the files into accounts, and finding the mistakes in them. The proofs start from what was
   read, and know a person only by their id, so someone who's entered under two ids gets two copies.
+- Noticing that a list's mailing has gone from mailings.csv.
 - That the two commands run the mailing, and that `send` writes both reports, under the right names.
 - Turning the reports into CSV or a table on the screen, the counts that are printed, the messages
   and the exit codes.

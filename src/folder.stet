@@ -49,3 +49,10 @@ pub fn save_report(folder: Path, name: Str, text: Str) -> Text {
   io.save("{folder}/out/{name}", text)
   "out/{name}"
 }
+
+// There are none until the first send has made their folder.
+pub fn report_names(folder: Path) -> List<Text> {
+  io.list_names("{folder}/out") catch io.Error { reason: :missing | :not_folder, .. } { [] }
+}
+
+pub fn read_report(folder: Path, name: Str) -> List<u8> { io.read("{folder}/out/{name}") }

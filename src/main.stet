@@ -46,7 +46,11 @@ fn run(command: Command) {
 fn preview(place: Path, issue: Str) -> Text {
   claim never uses files except [files.read]
 
+  // A preview takes no lock. A send writes the history and then the list, so look in the other
+  // order.
+  saved_reports = folder.report_names(place)
   var books = folder.read_records(place).read_books()
+  check_lists(place, saved_reports, books)
   mailing = date_of(books, issue)
   status = if books.is_on_record(mailing) { "was already mailed:" } else { "would send" }
   mail(edit books, mailing)
@@ -62,6 +66,7 @@ fn send(place: Path, issue: Str) -> Text {
   // The records are read once, under the lock, and a rerun adds nothing to them.
   claim folder.read_records.calls.size <= 1 and folder.add_to_history.calls.size <= 1
   claim before folder.read_records(_) { folder.lock returned _ }
+  claim before folder.add_to_history(_, _, _) { check_lists returned _ }
   claim before folder.add_to_history(_, _, text) {
     text.is_empty()
       or any Records.read_books(_) returned found {
@@ -86,6 +91,7 @@ fn send(place: Path, issue: Str) -> Text {
   _lock = folder.lock(place)
   records = folder.read_records(place)
   var books = records.read_books()
+  check_lists(place, folder.report_names(place), books)
   mailing = date_of(books, issue)
   is_rerun = books.is_on_record(mailing)
   mail(edit books, mailing)
@@ -113,8 +119,27 @@ fn send(place: Path, issue: Str) -> Text {
   "{outcome}\nWrote {written}.\n"
 }
 
-// Returns the names of the files. The list is named by its date, since an issue's name, such as
-// 44/45, may not suit a file.
+// A list is named by its date, since an issue's name, such as 44/45, may not suit a file.
+fn list_name(mailing: Date) -> Text { "mailing-list-{mailing}.csv" }
+
+// A list is written only for a mailing that's on record. So one whose mailing isn't shows that the
+// history has lost rows, and that going on would send those copies again. A list of no copies, as
+// earlier versions wrote, shows nothing.
+fn check_lists(place: Path, saved_reports: [Text], books: Books) {
+  for issue in books.calendar.issues {
+    list = list_name(issue.date)
+    if not saved_reports.has(list) or books.is_on_record(issue.date) { continue }
+    if reports.has_only_headings(folder.read_report(place, list)) { continue }
+
+    name = books.calendar.name_on(issue.date)
+    fail Mistake {
+      message: "out/{list} lists copies of a mailing that isn't in mailings.csv (issue {name}): "
+        + "if they were posted, put their rows back, and otherwise delete that list",
+    }
+  }
+}
+
+// Returns the names of the files.
 fn save_reports(place: Path, books: Books, mailing: Date) -> Text {
   claim before folder.save_report(_, name, text) {
     if name == "entitlements.csv" {
@@ -132,7 +157,7 @@ fn save_reports(place: Path, books: Books, mailing: Date) -> Text {
   var written = List<Text>()
   if books.is_on_record(mailing) {
     list = reports.mailing_list(books, mailing).for_spreadsheet()
-    written.push(folder.save_report(place, "mailing-list-{mailing}.csv", list))
+    written.push(folder.save_report(place, list_name(mailing), list))
   }
 
   owed = reports.entitlements(books).for_spreadsheet()

@@ -212,6 +212,22 @@ test "whichever mailings the history loses, no command goes on while their lists
   })
 }
 
+test "a mailing that was sent by mistake can be undone, and an empty list is no obstacle"
+    with scenarios {
+  is_list_deleted = each(true, false)
+  with_example(() => {
+    first_run = run_command("send mag 44/45")
+    delete_mailing("44/45")
+    if is_list_deleted {
+      scenarios.remove_file("mag/out/{january_list}")
+    } else {
+      write_file("mag/out/{january_list}", "\u{feff}subscriber,name,address,issue,kind,charged\r\n")
+    }
+
+    expect run_command("send mag 44/45") == first_run
+  })
+}
+
 fn delete_mailing(issue: Str) {
   kept = text_of("mailings.csv").lines().filter(line => not line.starts_with("{issue},"))
   write_file("mag/mailings.csv", "{kept.join("\n")}\n")
@@ -236,6 +252,10 @@ test "whatever fails, a mailing is recorded whole or not at all, and a rerun fin
 test "two commands at once act as if one ran after the other" with scenarios {
   other = each("send mag 44/45", "send mag 46", "send mag 43", "preview mag 44/45")
   with_example(() => check_concurrent("send mag 44/45", other))
+}
+
+test "a preview that a send overtakes doesn't take the new list for a lost mailing" with scenarios {
+  with_example(() => check_concurrent("preview mag 44/45", "send mag 44/45"))
 }
 
 test "a year of edits and mailings matches a plain model" (steps: List<(Month, Step)>)

@@ -11,6 +11,16 @@ SPEC.md leaves these open. Each says what the program does until the owner decid
   the next mailing, as a back issue.
 - **Does a renewal with a later start date fill the gap before it?** No. It adds to what's left at
   once, but if the earlier subscription runs out first, delivery stops until that date.
+- **Should a deleted row be noticed?** Only when a whole mailing has gone and its list is in out/.
+  Otherwise the copy goes out again, which is also the only way to have a lost one replaced. A
+  deleted suspension likewise makes the issues inside it due.
+- **Should one row typed into mailings.csv count as a whole mailing?** Yes, if its `mailing` is
+  filled in. `send` then says that the issue was already mailed, and everybody else gets it with the
+  next one. For a copy sent by hand, leave `mailing` empty.
+- **Should two ids with the same name and address be refused?** No. Each gets its own copies, so a
+  renewal that's entered under a new id sends the issues that overlap twice.
+- **Should the reports protect cells such as 007 or 1/2 from a spreadsheet?** No. It may turn them
+  into numbers or dates, but the ' that prevents that would show on the labels.
 
 ## Rules that must always hold
 1. Nobody gets the same issue twice, whichever subscription it first went out under.

@@ -76,8 +76,9 @@ The rules are written out in src/rules.stet, apart from the code that they judge
   backdated start for someone who has also renewed.
 - Each copy costs what the issue counts as, except that the last may cost just their last issue.
 - Once it has sent anything, running it again changes no account.
-- Otherwise it's refused in just two cases, and then changes no account: a later issue has gone out,
-  or somebody is due an earlier issue that comes after the last mailing. The earliest is named.
+- Otherwise, if the files have no mistake, it's refused just when a later issue has gone out, or when
+  somebody is due an earlier issue that comes after the last mailing. A refusal changes no account,
+  and names the earliest issue that was skipped, if any.
 
 **Proved of the two reports,** as tables of cells:
 

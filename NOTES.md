@@ -1,26 +1,7 @@
 # Notes
 
 ## Open questions
-SPEC.md leaves these open. Each says what the program does until the owner decides otherwise.
-
-- **A start is moved back further than the issues left can cover. Which go out?** The oldest, so
-  the subscriber may run out before the current issue. Those that the moved subscription would
-  have covered, but that the balance couldn't, go out after a renewal and are deducted from it.
-- **Should a rerun pick up changes made since the first run?** No. The first list may be in the
-  post already, so a rerun gives the same copies. Whoever has become due that issue gets it with
-  the next mailing, as a back issue.
-- **Does a renewal with a later start date fill the gap before it?** No. It adds to what's left at
-  once, but if the earlier subscription runs out first, delivery stops until that date.
-- **Should a deleted row be noticed?** Only when a whole mailing has gone and its list is in out/.
-  Otherwise the copy goes out again, which is also the only way to have a lost one replaced. A
-  deleted suspension likewise makes the issues inside it due.
-- **Should one row typed into mailings.csv count as a whole mailing?** Yes, if its `mailing` is
-  filled in. `send` then says that the issue was already mailed, and everybody else gets it with the
-  next one. For a copy sent by hand, leave `mailing` empty.
-- **Should two ids with the same name and address be refused?** No. Each gets its own copies, so a
-  renewal that's entered under a new id sends the issues that overlap twice.
-- **Should the reports protect cells such as 007 or 1/2 from a spreadsheet?** No. It may turn them
-  into numbers or dates, but the ' that prevents that would show on the labels.
+None.
 
 ## Rules that must always hold
 1. Nobody gets the same issue twice, whichever subscription it first went out under.
@@ -31,6 +12,9 @@ SPEC.md leaves these open. Each says what the program does until the owner decid
    before my start.
 6. A copy costs me one issue and a double issue two, and never more.
 7. A list is written only for a mailing that's on record, and that record is never lost.
+8. Once I've run out, a renewal pays only for issues from its own start, and none is charged before
+   it starts.
+9. A copy that's on a list in out/ is never sent again.
 
 ## Other rules
 - Ids, issue names and headings match whatever their case or the spaces around them.
@@ -43,7 +27,17 @@ SPEC.md leaves these open. Each says what the program does until the owner decid
 - An issue that nobody is due isn't recorded and has no list, though the entitlements are written.
   It can be sent again until a later one has gone out. After that both commands refuse it, and it
   only goes as a back issue.
-- A rerun, even of an old issue, uses today's names and addresses and writes today's entitlements.
+- A rerun, even of an old issue, lists the same copies whatever has been edited since. It uses
+  today's names and addresses and writes today's entitlements.
+- One row in mailings.csv with `mailing` filled in closes that issue, and whoever else is due it
+  gets it as a back issue. A run for an issue that's on record says how many they are.
+- A renewal with a later start adds to what's left at once, but if the earlier subscription runs out
+  first, delivery waits until that date. A first run names each subscriber who misses it that way.
+- Two ids with the same name and address each get their copies, and every run says so.
+- Each row of a calendar issue's list in out/ needs its copy in mailings.csv, with any mailing or
+  none, unless its subscriber or issue has left the files. Otherwise, or if the list can't be read,
+  both commands refuse.
 - The clock is never read. A mailing counts as happening on its issue's date.
-- In the two reports, a cell that a spreadsheet would run as a formula gets a ' in front.
+- In the two reports, a cell that a spreadsheet would run as a formula gets a ' in front. One such
+  as 007 or 1/2 doesn't, though a spreadsheet may turn it into a number or a date.
 - A second `send` in the same folder waits for the first.

@@ -141,6 +141,8 @@ pub fn Account.mail(edit self, calendar: [Issue], mailing: Date) {
   claim rules.waits_out_suspension(old self, self, mailing)
   claim rules.sends_only_what_is_owed(old self, self, calendar, mailing)
   claim rules.charges_fairly(old self, self)
+  claim rules.keeps_renewals_for_their_own_issues(old self, self)
+  claim rules.charges_nothing_early(old self, self)
   claim rules.sends_oldest_first(old self, self, calendar)
   claim rules.marks_the_new_copies(old self, self, mailing)
   claim rules.leaves_nothing_owed(self, calendar, mailing)

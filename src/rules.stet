@@ -26,6 +26,17 @@ pub spec fn is_covered(account: Account, date: Date) -> Bool {
     < account.subscriptions.filter(each => each.start <= date).sum(each => each.issues)
 }
 
+// What my subscriptions that start by this day have left, after the copies sent by then. A copy
+// counts as sent on its mailing's date, or on its issue's if it was sent by hand.
+pub spec fn left_on(account: Account, day: Date) -> Int {
+  account.subscriptions.sum(each => if each.start <= day { each.issues } else { 0 })
+    - account.received.sum(each => {
+      if (each.mailing else each.issue.date) <= day { each.charged } else { 0 }
+    })
+}
+
+pub spec fn has_run_out(account: Account, day: Date) -> Bool { left_on(account, day) <= 0 }
+
 // I'd be sent the issue with this date, if I had anything left.
 pub spec fn is_missing(account: Account, date: Date) -> Bool {
   is_covered(account, date) and not is_away(account, date) and not has_issue(account, date)
@@ -83,6 +94,22 @@ pub spec fn charges_fairly(before: Account, after: Account) -> Bool {
   }
 }
 
+// Once I've run out, I'm sent only issues from the start of a renewal that came after that.
+pub spec fn keeps_renewals_for_their_own_issues(before: Account, after: Account) -> Bool {
+  every i in before.received.size..after.received.size {
+    every day: Date {
+      if has_run_out(before, day) {
+        any renewal in before.subscriptions { day < renewal.start <= after.received[i].issue.date }
+      }
+    }
+  }
+}
+
+// No subscription is charged before it starts: on no day am I overdrawn, or further than I was.
+pub spec fn charges_nothing_early(before: Account, after: Account) -> Bool {
+  every day: Date { left_on(after, day) >= min(left_on(before, day), 0) }
+}
+
 // I'm never sent an issue ahead of an earlier one that I'm missing.
 pub spec fn sends_oldest_first(before: Account, after: Account, calendar: [Issue]) -> Bool {
   every i in before.received.size..after.received.size {
@@ -113,6 +140,8 @@ pub spec fn does_no_wrong(
     and waits_out_suspension(before, after, mailing)
     and sends_only_what_is_owed(before, after, calendar, mailing)
     and charges_fairly(before, after)
+    and keeps_renewals_for_their_own_issues(before, after)
+    and charges_nothing_early(before, after)
     and sends_oldest_first(before, after, calendar)
 }
 

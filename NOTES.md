@@ -22,8 +22,8 @@ None.
   That includes a blank name or address, a repeated id, a copy that's recorded twice, and a
   history that uses more than was bought. So to cancel a subscription, lower its `issues` no
   further than what's been used.
-- A copy that was sent stays charged as recorded, even if a suspension is later entered over it, or
-  the start is moved past it.
+- A copy that was sent stays charged as recorded, even if a suspension is later entered over it, the
+  start is moved past it, or it drew on a renewal that hadn't started.
 - An issue that nobody is due isn't recorded and has no list, though the entitlements are written.
   It can be sent again until a later one has gone out. After that both commands refuse it, and it
   only goes as a back issue.

@@ -39,14 +39,19 @@ some of a mailing's rows have gone, that isn't noticed, and those copies are sen
 
 ## What happens when
 
+Someone has *run out* on a date if the copies sent by then use up all their subscriptions that start
+by then. A copy counts as sent on its mailing's date, or on its issue's if you sent it by hand. An
+issue isn't due to someone who has run out on its date or any later one.
+
 - **Someone renews.** Add a subscription that starts on the day they paid. It adds to what's left.
-  If they had run out, the issues that came out in between aren't sent.
+  If they had run out, it pays only for issues from its own start, so move that back if they should
+  have earlier ones. A renewal that starts before they run out pays for back issues too.
 - **Someone is suspended.** Issues dated inside the suspension are neither sent nor deducted, then
   or later. Any back issues wait until it's over.
 - **A double issue reaches someone with one issue left.** They get it, and it costs them that one.
-  A later renewal isn't charged for the difference.
+  A renewal that starts after the mailing isn't charged for the difference.
 - **A start is moved back.** The next mailing includes the earlier issues that they never received,
-  under any subscription. These go oldest first, are deducted as usual, and stop when nothing's left.
+  under any subscription. These go oldest first, are deducted as usual, and stop when they run out.
 - **Someone is added after an issue was sent.** If their start covers it, it goes with the next one.
 - **You skip an issue.** The command refuses, if anybody is due that issue, until it's been sent.
 - **You sent a mailing by mistake.** If it's the latest and nothing was posted, delete its rows
@@ -70,11 +75,15 @@ The rules are written out in src/rules.stet, apart from the code that they judge
 - It sends only issues that are in the calendar, dated no later than itself, outside any suspension
   and *covered*. That means that the subscriptions that had started by the issue's date weren't used
   up by earlier issues, so nothing goes out from before a first start or from a gap.
+- Someone who has run out on any date is sent only issues from the start of a renewal after it.
+- No subscription is charged before it starts: on no date do the copies sent by then cost more than
+  the subscriptions that have started. If the history already did that, it's made no worse.
 - On its first run, someone who isn't suspended gets every such issue that they lack, oldest first,
-  until they have nothing left. If an issue that's out is withheld and no suspension is the reason,
-  they have no more left than their subscriptions that start after it add up to. That includes a
-  backdated start for someone who has also renewed.
-- Each copy costs what the issue counts as, except that the last may cost just their last issue.
+  unless they've run out on its date or a later one, counting this run's copies. If an issue that's
+  out is withheld and no suspension is the reason, they have no more left than their subscriptions
+  that start after it add up to.
+- Each copy costs what the issue counts as, except that the last costs 1 if that makes them run out
+  on the mailing's date or later.
 - Once it has sent anything, running it again changes no account.
 - Otherwise, if the files have no mistake, it's refused just when a later issue has gone out, or when
   somebody is due an earlier issue that comes after the last mailing. A refusal changes no account,

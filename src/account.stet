@@ -25,6 +25,9 @@ pub data Suspension { first_day: Date, last_day: Date? }
 // than its own for a back issue, and none for a copy that was sent by hand.
 pub data Delivery { issue: Issue, mailing: Date?, charged: Charge }
 
+// A copy that was sent by hand counts as sent on its issue's date.
+fn Delivery.sent_on(self) -> Date { @mailing else @issue.date }
+
 pub type Refusal = too_many_bought | already_received | overcharged | overdrawn
 
 pub type Account {
@@ -100,6 +103,13 @@ fn Account.add_delivery(edit self, delivery: Delivery) {
   proved require not @has_received(delivery.issue)
   proved require delivery.charged <= min(delivery.issue.counts_as, @remaining)
 
+  // It comes off what's left from the day that it's sent.
+  claim every day: Date {
+    rules.left_on(self, day)
+      == rules.left_on(old self, day)
+        - (if delivery.sent_on() <= day { delivery.charged } else { 0 })
+  }
+
   // A copy can use up the cover of later issues, and has no other bearing on it.
   claim every date: Date {
     rules.is_covered(old self, date) or not rules.is_covered(self, date)
@@ -124,13 +134,60 @@ fn Account.was_subscribed_on(self, date: Date) -> Bool {
   bought > used
 }
 
+// What's left on the day before this one, of the subscriptions that have started by then.
+fn Account.left_before(self, date: Date) -> Int {
+  claim result == rules.left_before(self, date)
+
+  bought = @subscriptions.sum(each => if each.start < date { each.issues } else { 0 })
+  used = @received.sum(each => if each.sent_on() < date { each.charged } else { 0 })
+  bought - used
+}
+
+// Whether there's more than `floor` left on this date and on every later one. What's left only goes
+// up when a subscription starts, so it's lowest just before a start, or at the very end.
+fn Account.stays_above(self, floor: Int, date: Date) -> Bool {
+  claim result == rules.stays_above(self, floor, date)
+
+  proof rules.lowest_before_a_start(self, floor, date)
+  @remaining > floor
+    and @subscriptions.all(each => each.start <= date or @left_before(each.start) > floor)
+}
+
 pub fn Account.is_due(self, issue: Issue) -> Bool {
   claim result == rules.is_owed(self, issue.date)
 
+  proof rules.is_reached_in_the_end(self, issue.date)
   @remaining > 0
     and not @has_received(issue)
     and not @is_suspended_on(issue.date)
     and @was_subscribed_on(issue.date)
+    and @stays_above(0, issue.date)
+}
+
+// A double issue costs one if that's enough to make them run out, now or before a renewal starts.
+fn Account.send_copy(edit self, issue: Issue, mailing: Date) {
+  proved require issue.date <= mailing and rules.is_owed(self, issue.date)
+  claim @received.size == old @received.size + 1 and rules.only_adds_copies(old self, self)
+  claim @received.last() is some(sent)
+    and @received == old @received + [sent]
+    and sent.issue == issue
+    and sent.mailing == mailing
+    and (sent.charged == issue.counts_as
+      or (sent.charged == 1 and not rules.stays_above(self, 0, mailing)))
+  claim rules.charges_nothing_early(old self, self)
+  claim every date: Date {
+    rules.stays_above(old self, 0, date) or not rules.stays_above(self, 0, date)
+  }
+
+  claim every date: Date {
+    if rules.stays_above(self, 0, mailing) and rules.stays_above(old self, 0, date) {
+      rules.stays_above(self, 0, date)
+    }
+  }
+
+  charged: Charge = if @stays_above(1, mailing) { issue.counts_as } else { 1 }
+  proof rules.is_reached_in_the_end(self, mailing)
+  @add_delivery(Delivery { issue, mailing, charged })
 }
 
 // Sends every issue that's due, up to the one dated `mailing`. The oldest go first when there
@@ -140,7 +197,7 @@ pub fn Account.mail(edit self, calendar: [Issue], mailing: Date) {
   claim rules.only_adds_copies(old self, self)
   claim rules.waits_out_suspension(old self, self, mailing)
   claim rules.sends_only_what_is_owed(old self, self, calendar, mailing)
-  claim rules.charges_fairly(old self, self)
+  claim rules.charges_fairly(old self, self, mailing)
   claim rules.keeps_renewals_for_their_own_issues(old self, self)
   claim rules.charges_nothing_early(old self, self)
   claim rules.sends_oldest_first(old self, self, calendar)
@@ -158,13 +215,24 @@ pub fn Account.mail(edit self, calendar: [Issue], mailing: Date) {
     invariant rules.only_adds_copies(before, self)
     invariant rules.marks_the_new_copies(before, self, mailing)
     invariant rules.leaves_nothing_owed(self, calendar[..at], mailing)
+    invariant every date: Date {
+      if rules.stays_above(self, 0, mailing) and rules.stays_above(before, 0, date) {
+        rules.stays_above(self, 0, date)
+      }
+    }
+
+    invariant rules.sends_only_what_is_owed(before, self, calendar, mailing)
+    invariant every i in before.received.size..@received.size {
+      every j in at..calendar.size { @received[i].issue.date < calendar[j].date }
+    }
+
+    invariant rules.charges_fairly(before, self, mailing)
+    invariant rules.charges_nothing_early(before, self)
     invariant rules.sends_oldest_first(before, self, calendar)
 
-    if issue.date <= mailing and @is_due(issue) {
-      // Someone with one issue left still gets a double issue, and it ends their subscription.
-      @add_delivery(Delivery { issue, mailing, charged: min(issue.counts_as, @remaining) })
-    }
+    if issue.date <= mailing and @is_due(issue) { @send_copy(issue, mailing) }
   }
 
+  proof rules.owed_means_renewed_in_time(before, self, calendar, mailing)
   proof rules.nothing_owed_means_nothing_withheld(self, calendar, mailing)
 }

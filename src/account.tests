@@ -85,10 +85,40 @@ test "a double issue costs one to someone with one left, and a later renewal doe
   expect account.amended([(7, 1), (8, 6)]).remaining == 6
 }
 
-test "a double issue costs two to someone who has renewed early" {
-  var account = account_with([(7, 1), (8, 6)])
+test "a double issue costs two to someone whose renewal has started, and otherwise one" {
+  (renewal_month, remaining) = each((7, 5), (8, 6))
+  var account = account_with([(7, 1), (renewal_month, 6)])
   expect account.mail_month(7) == [7]
-  expect account.remaining == 5
+  expect account.remaining == remaining
+}
+
+test "a double back issue is paid for on the mailing's date, and not on its own" {
+  var account = account_with([(7, 1), (8, 6)])
+  expect account.mail_month(8) == [7, 8]
+  expect account.remaining == 4
+}
+
+test "a copy that's been sent ahead by hand counts on its issue's date" {
+  (bought, months) = each((1, List<Int>()), (2, [7]))
+  var account = account_with([(7, bought), (10, 6)])
+  account.record(Delivery { issue: issue_of(9), mailing: none, charged: 1 })
+  expect account.mail_month(7) == months
+  expect account.remaining == 6
+}
+
+test "back issues stop where they'd draw on a renewal that hasn't started" {
+  var account = account_with([(4, 3)])
+  expect account.mail_month(4) == [4]
+  account = account.amended([(1, 3), (6, 6)])
+  expect account.mail_month(5) == [1, 2]
+  expect account.mail_month(6) == [6]
+}
+
+test "a history that was overdrawn before a renewal started stays as charged" {
+  var account = account_with([(7, 1), (8, 6)])
+  account.record(sent(7, 2))
+  expect account.mail_month(8) == [8]
+  expect account.remaining == 4
 }
 
 test "the issues between two subscriptions aren't sent" {
@@ -104,13 +134,14 @@ test "a backdated start skips what went out under a previous subscription" {
   expect account.remaining == 2
 }
 
-test "the oldest back issues go first, and the rest wait for a renewal" {
+test "the oldest back issues go first, and the rest only if a renewal starts in time" {
   var account = account_with([(4, 2)])
   expect account.mail_month(4) == [4]
   account = account.amended([(1, 2)])
   expect account.mail_month(5) == [1]
-  account = account.amended([(1, 2), (6, 4)])
-  expect account.mail_month(6) == [2, 6]
+  var late = account.amended([(1, 2), (6, 4)]), early = account.amended([(1, 2), (5, 4)])
+  expect late.mail_month(6) == [6]
+  expect early.mail_month(6) == [2, 5, 6]
 }
 
 test "a suspension includes both of its days, and the subscription runs that much longer" {

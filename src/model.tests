@@ -184,11 +184,31 @@ fn Model.has_credit_for(self, reader: Reader, wanted: Month) -> Bool {
   credit > 0
 }
 
+// The copies sent by this day use up all of the reader's subscriptions that start by then.
+fn Model.has_run_out(self, reader: Reader, day: Day) -> Bool {
+  started = @bought.filter(each => each.reader == reader and each.start <= day)
+  sent =
+    @sent.filter(each => each.reader == reader and issue_day(each.mailing else each.month) <= day)
+  sent.sum(each => each.charged) >= started.sum(each => each.issues)
+}
+
+// Tries every day from this month's issue to the end of the year.
+fn Model.runs_out_from(self, reader: Reader, first: Month) -> Bool {
+  for month in first..=12 {
+    for day in 14..=16 {
+      if (month, day) >= issue_day(first) and @has_run_out(reader, (month, day)) { return true }
+    }
+  }
+
+  false
+}
+
 fn Model.should_get(self, reader: Reader, month: Month) -> Bool {
   not @has(reader, month)
     and not @is_away(reader, month)
     and @left(reader) > 0
     and @has_credit_for(reader, month)
+    and not @runs_out_from(reader, month)
 }
 
 // The latest mailing that went to anybody, or 0. It and all before it are over.
@@ -211,8 +231,8 @@ pub fn Model.mail(edit self, now: Month) {
     if @is_away(reader, now) { continue }
     for month in 1..=now {
       if @should_get(reader, month) {
-        charged = if @left(reader) == 1 { 1 } else { weight(month) }
-        @sent.push(Sent { reader, month, mailing: now, charged })
+        @sent.push(Sent { reader, month, mailing: now, charged: 1 })
+        if not @runs_out_from(reader, now) { @sent[@sent.size - 1].charged = weight(month) }
       }
     }
   }

@@ -29,6 +29,8 @@ pub spec fn is_covered(account: Account, date: Date) -> Bool {
 // What my subscriptions that start by this day have left, after the copies sent by then. A copy
 // counts as sent on its mailing's date, or on its issue's if it was sent by hand.
 pub spec fn left_on(account: Account, day: Date) -> Int {
+  opaque
+
   account.subscriptions.sum(each => if each.start <= day { each.issues } else { 0 })
     - account.received.sum(each => {
       if (each.mailing else each.issue.date) <= day { each.charged } else { 0 }
@@ -37,13 +39,20 @@ pub spec fn left_on(account: Account, day: Date) -> Int {
 
 pub spec fn has_run_out(account: Account, day: Date) -> Bool { left_on(account, day) <= 0 }
 
-// I'd be sent the issue with this date, if I had anything left.
+// I have more than `floor` left on this date and on every later one. With 0, I don't run out.
+pub spec fn stays_above(account: Account, floor: Int, date: Date) -> Bool {
+  every day: Date {
+    if day >= date { left_on(account, day) > floor }
+  }
+}
+
+// I'd be sent the issue with this date, if I hadn't run out.
 pub spec fn is_missing(account: Account, date: Date) -> Bool {
   is_covered(account, date) and not is_away(account, date) and not has_issue(account, date)
 }
 
 pub spec fn is_owed(account: Account, date: Date) -> Bool {
-  account.remaining > 0 and is_missing(account, date)
+  is_missing(account, date) and stays_above(account, 0, date)
 }
 
 pub spec fn copies_sent(account: Account, mailing: Date) -> [Delivery] {
@@ -85,12 +94,15 @@ pub spec fn sends_only_what_is_owed(
   }
 }
 
-// Each new copy costs what its issue counts as, except that the last may take my last issue.
-pub spec fn charges_fairly(before: Account, after: Account) -> Bool {
+// Each new copy costs what its issue counts as, except that the last may cost one if that makes me
+// run out, on the mailing's date or later.
+pub spec fn charges_fairly(before: Account, after: Account, mailing: Date) -> Bool {
   every i in before.received.size..after.received.size {
     delivery = after.received[i]
     delivery.charged == delivery.issue.counts_as
-      or (delivery.charged == 1 and i == after.received.size - 1 and after.remaining == 0)
+      or (delivery.charged == 1
+        and i == after.received.size - 1
+        and not stays_above(after, 0, mailing))
   }
 }
 
@@ -110,14 +122,16 @@ pub spec fn charges_nothing_early(before: Account, after: Account) -> Bool {
   every day: Date { left_on(after, day) >= min(left_on(before, day), 0) }
 }
 
-// I'm never sent an issue ahead of an earlier one that I'm missing.
+// I'm never sent an issue ahead of an earlier one that I'm missing, unless I had run out since.
 pub spec fn sends_oldest_first(before: Account, after: Account, calendar: [Issue]) -> Bool {
   every i in before.received.size..after.received.size {
     (every j in before.received.size..i {
       after.received[j].issue.date < after.received[i].issue.date
     })
       and every issue in calendar {
-        if issue.date < after.received[i].issue.date { not is_missing(after, issue.date) }
+        if issue.date < after.received[i].issue.date {
+          not is_missing(after, issue.date) or not stays_above(before, 0, issue.date)
+        }
       }
   }
 }
@@ -139,7 +153,7 @@ pub spec fn does_no_wrong(
   only_adds_copies(before, after)
     and waits_out_suspension(before, after, mailing)
     and sends_only_what_is_owed(before, after, calendar, mailing)
-    and charges_fairly(before, after)
+    and charges_fairly(before, after, mailing)
     and keeps_renewals_for_their_own_issues(before, after)
     and charges_nothing_early(before, after)
     and sends_oldest_first(before, after, calendar)
@@ -211,11 +225,12 @@ pub proof fn nothing_owed_means_nothing_withheld(after: Account, calendar: [Issu
   claim withholds_nothing_paid_for(after, calendar, mailing)
 
   prove every issue in calendar {
-    is_covered(after, issue.date)
+    (is_covered(after, issue.date) and stays_above(after, 0, issue.date))
       or after.remaining
         <= after.subscriptions.filter(each => each.start > issue.date).sum(each => each.issues)
   } by {
     uncovered_leaves_only_later(after, issue.date)
+    running_out_leaves_only_later(after, issue.date)
   }
 }
 
@@ -229,4 +244,124 @@ proof fn uncovered_leaves_only_later(account: Account, date: Date) {
   prove account.subscriptions.filter(each => each.start <= date).sum(each => each.issues)
       + account.subscriptions.filter(each => each.start > date).sum(each => each.issues)
     == account.bought
+}
+
+proof fn running_out_leaves_only_later(account: Account, date: Date) {
+  claim stays_above(account, 0, date)
+    or account.remaining
+      <= account.subscriptions.filter(each => each.start > date).sum(each => each.issues)
+
+  prove every day: Date {
+    day < date
+      or account.remaining - left_on(account, day)
+        <= account.subscriptions.filter(each => each.start > date).sum(each => each.issues)
+  } by {
+    the_rest_starts_later(account, date, day)
+  }
+}
+
+proof fn the_rest_starts_later(account: Account, date: Date, day: Date) {
+  claim day < date
+    or account.remaining - left_on(account, day)
+      <= account.subscriptions.filter(each => each.start > date).sum(each => each.issues)
+
+  if day >= date {
+    prove account.received.sum(each => {
+      if (each.mailing else each.issue.date) <= day { each.charged } else { 0 }
+    }) <= account.used
+
+    prove account.subscriptions.sum(each => if each.start <= day { each.issues } else { 0 })
+        + account.subscriptions.filter(each => each.start > date).sum(each => each.issues)
+      >= account.bought
+  }
+}
+
+pub proof fn owed_means_renewed_in_time(
+  before: Account,
+  after: Account,
+  calendar: [Issue],
+  mailing: Date,
+) {
+  require sends_only_what_is_owed(before, after, calendar, mailing)
+  claim keeps_renewals_for_their_own_issues(before, after)
+
+  prove every day: Date, later: Date {
+    later < day
+      or left_on(before, later) <= left_on(before, day)
+      or any renewal in before.subscriptions { day < renewal.start <= later }
+  } by {
+    only_a_start_adds(before, day, later)
+  }
+}
+
+proof fn only_a_start_adds(account: Account, day: Date, later: Date) {
+  claim later < day
+    or left_on(account, later) <= left_on(account, day)
+    or any renewal in account.subscriptions { day < renewal.start <= later }
+}
+
+pub spec fn left_before(account: Account, date: Date) -> Int {
+  account.subscriptions.sum(each => if each.start < date { each.issues } else { 0 })
+    - account.received.sum(each => {
+      if (each.mailing else each.issue.date) < date { each.charged } else { 0 }
+    })
+}
+
+// Of all the days from a date on, it's enough to look just before each start, and at the very end.
+pub proof fn lowest_before_a_start(account: Account, floor: Int, date: Date) {
+  claim stays_above(account, floor, date)
+    == (account.remaining > floor and every each in account.subscriptions {
+      each.start <= date or left_before(account, each.start) > floor
+    })
+
+  prove every day: Date {
+    left_on(account, day) >= account.remaining or any each in account.subscriptions {
+      each.start > day and left_on(account, day) >= left_before(account, each.start)
+    }
+  } by {
+    falls_until_the_next_start(account, day)
+  }
+
+  prove every each in account.subscriptions {
+    each.start <= date or any day: Date {
+      day >= date and left_on(account, day) <= left_before(account, each.start)
+    }
+  } by {
+    is_reached_before(account, date, each.start)
+  }
+
+  is_reached_in_the_end(account, date)
+}
+
+proof fn falls_until_the_next_start(account: Account, day: Date) {
+  claim left_on(account, day) >= account.remaining or any each in account.subscriptions {
+    each.start > day and left_on(account, day) >= left_before(account, each.start)
+  }
+
+  if account.subscriptions.filter(each => each.start > day).min_by(each => each.start)
+      is some(next) {
+    prove left_on(account, day) >= left_before(account, next.start)
+  } else {
+    prove left_on(account, day) >= account.remaining
+  }
+}
+
+proof fn is_reached_before(account: Account, date: Date, start: Date) {
+  claim start <= date or any day: Date {
+    day >= date and left_on(account, day) <= left_before(account, start)
+  }
+
+  if start > date {
+    eve = start.plus_days(-1) else date
+    prove date <= eve < start
+    prove every day: Date { (day < start) == (day <= eve) }
+    prove left_on(account, eve) == left_before(account, start)
+  }
+}
+
+pub proof fn is_reached_in_the_end(account: Account, date: Date) {
+  claim any day: Date { day >= date and left_on(account, day) <= account.remaining }
+
+  last = Date { year: 9999, month: 12, day: 31 }
+  prove left_on(account, last) <= account.remaining
 }

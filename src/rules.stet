@@ -255,24 +255,6 @@ proof fn running_out_leaves_only_later(account: Account, date: Date) {
     day < date
       or account.remaining - left_on(account, day)
         <= account.subscriptions.filter(each => each.start > date).sum(each => each.issues)
-  } by {
-    the_rest_starts_later(account, date, day)
-  }
-}
-
-proof fn the_rest_starts_later(account: Account, date: Date, day: Date) {
-  claim day < date
-    or account.remaining - left_on(account, day)
-      <= account.subscriptions.filter(each => each.start > date).sum(each => each.issues)
-
-  if day >= date {
-    prove account.received.sum(each => {
-      if (each.mailing else each.issue.date) <= day { each.charged } else { 0 }
-    }) <= account.used
-
-    prove account.subscriptions.sum(each => if each.start <= day { each.issues } else { 0 })
-        + account.subscriptions.filter(each => each.start > date).sum(each => each.issues)
-      >= account.bought
   }
 }
 
@@ -289,15 +271,7 @@ pub proof fn owed_means_renewed_in_time(
     later < day
       or left_on(before, later) <= left_on(before, day)
       or any renewal in before.subscriptions { day < renewal.start <= later }
-  } by {
-    only_a_start_adds(before, day, later)
   }
-}
-
-proof fn only_a_start_adds(account: Account, day: Date, later: Date) {
-  claim later < day
-    or left_on(account, later) <= left_on(account, day)
-    or any renewal in account.subscriptions { day < renewal.start <= later }
 }
 
 pub spec fn left_before(account: Account, date: Date) -> Int {

@@ -374,6 +374,34 @@ test "a renewal pays for half of a double issue only if it has started" with sce
   })
 }
 
+const first_list = "mailing-list-2026-01-01.csv"
+const list_headings = "\u{feff}subscriber,name,address,issue,kind,charged\r\n"
+
+// Issue 1 was posted to Ann and Bo, but only Ann's copy is in the history.
+fn with_bo_unrecorded(scene: fn()) {
+  scenarios.run(main, autostart: false, () => {
+    write_magazine(monthly(2), [ann, bo], ["S1,ann,2026-01-01,6", "S2,bo,2026-01-01,6"], mailings: [
+      "1,ann,1,1",
+    ])
+    write_file("mag/out/{first_list}", "{list_headings}{ann},1,current,1\r\n{bo},1,current,1\r\n")
+    scene()
+  })
+}
+
+fn lost_copy(list: Str, id: Str, issue: Str) -> CommandResult {
+  refusal(
+    "out/{list} lists a copy that isn't in mailings.csv (subscriber {id}, issue {issue}): "
+      + "if it was posted, put its row back, and otherwise delete it from that list"
+  )
+}
+
+test "a copy whose row has been deleted from the history isn't sent again" with scenarios {
+  with_bo_unrecorded(() => {
+    expect run_command("send mag 2") == lost_copy(first_list, "bo", "1")
+    expect text_of("mailings.csv") == "mailing,subscriber,issue,charged\n1,ann,1,1\n"
+  })
+}
+
 test "a year of edits and mailings matches a plain model" (steps: List<(Month, Step)>)
     with scenarios {
   scenarios.run(main, autostart: false, () => play_year(steps))

@@ -402,6 +402,27 @@ test "a copy whose row has been deleted from the history isn't sent again" with 
   })
 }
 
+test "whichever copy the history loses, no command goes on while it's on a list" with scenarios {
+  lost = each(0..11)
+  command = "{each("send", "preview")} mag {each("43", "44/45", "47")}"
+  names = ["mailings.csv", "out/entitlements.csv"] + coming.map(((_, list)) => "out/{list}")
+  with_example(() => {
+    unlisted = text_of("mailings.csv").lines().size
+    for (issue, _) in coming { expect run_command("send mag {issue}").exit_code == 0 }
+    var rows = text_of("mailings.csv").lines().map(line => copy line)
+    expect rows.size == unlisted + 11
+
+    row = rows.remove(unlisted + lost)
+    write_file("mag/mailings.csv", "{rows.join("\n")}\n")
+    before = names.map(name => text_of(name))
+
+    [mailing, id, issue, _] = row.split(',').list() else panic("a row has four cells")
+    (_, list) = coming.first_where(((name, _)) => name == mailing) else panic("it was just sent")
+    expect run_command(command) == lost_copy(list, id, issue)
+    expect names.map(name => text_of(name)) == before
+  })
+}
+
 test "a year of edits and mailings matches a plain model" (steps: List<(Month, Step)>)
     with scenarios {
   scenarios.run(main, autostart: false, () => play_year(steps))
@@ -554,6 +575,12 @@ fn expect_text_survives(text: Str) {
     ]
     expect cells_of("entitlements.csv") == [[typed, typed, "6", "4", "2"]]
   }
+
+  // The list's row still finds its subscriber and its issue, if the back issue's record is lost.
+  write_file("mag/mailings.csv", "mailing,subscriber,issue,charged\n2,{cell},2,1\n3,{cell},3,2\n")
+  result = run_command("send mag 3")
+  expect result.exit_code == 1
+  expect result.stderr.contains("{january_list} lists a copy that isn't in mailings.csv")
 }
 
 // A report's cells after the headings, without the marks that keep them from running as formulas.

@@ -1,7 +1,9 @@
 # Notes
 
 ## Open questions
-None.
+- **Should a list be checked if no issue in the calendar has its date?** It isn't, since the ticket
+  names only each calendar issue's list. So if a mailed issue's date is changed and it isn't rerun,
+  a row that's then deleted from mailings.csv goes unnoticed, and that copy is sent again.
 
 ## Rules that must always hold
 1. Nobody gets the same issue twice, whichever subscription it first went out under.

@@ -33,9 +33,11 @@ are written as 2027-01-31. You can add columns of your own.
 suspension, the issues that it held back become due. Close mailings.csv in your spreadsheet before
 you send, so that you don't save an old copy over the new one.
 
-**Keep the lists in out/ too.** If a list is there but its whole mailing has gone from mailings.csv,
-both commands stop and say so. Put the rows back from the list, with `mailing` filled in. If only
-some of a mailing's rows have gone, that isn't noticed, and those copies are sent again.
+**Keep the lists in out/ too.** If a copy that's on one, or its whole mailing, has gone from
+mailings.csv, both commands stop and say so. Put the rows back from the list, with `mailing` filled
+in. They also stop at a list whose `subscriber` and `issue` columns can't be read: delete it, and
+rerun its issue to remake it. A list is found by its issue's date, so if you change the date of an
+issue that has gone out, rerun that issue.
 
 ## What happens when
 
@@ -56,6 +58,8 @@ issue isn't due to someone who has run out on its date or any later one.
 - **You skip an issue.** The command refuses, if anybody is due that issue, until it's been sent.
 - **You sent a mailing by mistake.** If it's the latest and nothing was posted, delete its rows
   from mailings.csv and its list from out/.
+- **Someone asks to be erased.** Delete their rows from the four files. Their rows in the lists are
+  then passed over. If a mailing went only to them, delete its list too.
 
 ## What's proved, and what's tested
 
@@ -108,7 +112,7 @@ proved that the check can't be skipped.
 
 - Reading the files into accounts, and finding the mistakes in them. The proofs start from what was
   read, and know a person only by their id, so someone who's entered under two ids gets two copies.
-- Noticing that a list's mailing has gone from mailings.csv.
+- Noticing that a copy on a list, or its whole mailing, has gone from mailings.csv.
 - That the two commands run the mailing, and that `send` writes both reports, under the right names.
 - Turning the reports into CSV or a table on the screen, the counts that are printed, the messages
   and the exit codes.

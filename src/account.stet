@@ -79,7 +79,7 @@ pub fn Account.is_suspended_on(self, date: Date) -> Bool {
   @suspensions.any(each => each.first_day <= date <= (each.last_day else date))
 }
 
-fn Account.has_received(self, issue: Issue) -> Bool {
+pub fn Account.has_received(self, issue: Issue) -> Bool {
   @received.any(delivery => delivery.issue.date == issue.date)
 }
 

@@ -55,4 +55,6 @@ pub fn report_names(folder: Path) -> List<Text> {
   io.list_names("{folder}/out") catch io.Error { reason: :missing | :not_folder, .. } { [] }
 }
 
-pub fn read_report(folder: Path, name: Str) -> List<u8> { io.read("{folder}/out/{name}") }
+pub fn read_report(folder: Path, name: Str) -> Sheet {
+  Sheet { name: "out/{name}", bytes: io.read("{folder}/out/{name}") }
+}

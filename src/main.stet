@@ -4,6 +4,7 @@ import system
 import time { Date }
 import ./books { Books, PassedOver, SkippedIssue }
 import ./folder
+import ./lists
 import ./records { Records }
 import ./reports
 import ./rules
@@ -122,19 +123,35 @@ fn send(place: Path, issue: Str) -> Text {
 // A list is named by its date, since an issue's name, such as 44/45, may not suit a file.
 fn list_name(mailing: Date) -> Text { "mailing-list-{mailing}.csv" }
 
-// A list is written only for a mailing that's on record. So one whose mailing isn't shows that the
-// history has lost rows, and that going on would send those copies again. A list of no copies, as
-// earlier versions wrote, shows nothing.
+// A list is written only from what's on record. So a mailing or a copy that's only on a list shows
+// that the history has lost rows, and that going on would send those copies again. A list of no
+// copies, as earlier versions wrote, shows nothing.
 fn check_lists(place: Path, saved_reports: [Text], books: Books) {
+  checker = lists.Checker.new(books)
   for issue in books.calendar.issues {
-    list = list_name(issue.date)
-    if not saved_reports.has(list) or books.is_on_record(issue.date) { continue }
-    if reports.has_only_headings(folder.read_report(place, list)) { continue }
+    if not saved_reports.has(list_name(issue.date)) { continue }
 
+    list = folder.read_report(place, list_name(issue.date))
     name = books.calendar.name_on(issue.date)
-    fail Mistake {
-      message: "out/{list} lists copies of a mailing that isn't in mailings.csv (issue {name}): "
-        + "if they were posted, put their rows back, and otherwise delete that list",
+    if not books.is_on_record(issue.date) and not reports.has_only_headings(list.bytes) {
+      fail Mistake {
+        message: "{list.name} lists copies of a mailing that isn't in mailings.csv (issue {name}): "
+          + "if they were posted, put their rows back, and otherwise delete that list",
+      }
+    }
+
+    first_lost = checker.first_lost_copy(list) catch e {
+      fail Mistake {
+        message: "{e.message} (this list can't be read: deleting it and rerunning issue {name} remakes it)",
+      }
+    }
+
+    if first_lost is some(lost) {
+      fail Mistake {
+        message: "{list.name} lists a copy that isn't in mailings.csv "
+          + "(subscriber {lost.subscriber}, issue {lost.issue}): "
+          + "if it was posted, put its row back, and otherwise delete it from that list",
+      }
     }
   }
 }

@@ -402,6 +402,62 @@ test "a copy whose row has been deleted from the history isn't sent again" with 
   })
 }
 
+test "a list's row is passed over once its subscriber has been erased" with scenarios {
+  with_bo_unrecorded(() => {
+    write_magazine(monthly(2), [ann], ["S1,ann,2026-01-01,6"], mailings: ["1,ann,1,1"])
+    expect run_command("send mag 2") == CommandResult {
+      stdout: """
+        Issue 2 is recorded as sent: 1 copy (0 back issues) to 1 subscriber.
+        Wrote out/mailing-list-2026-02-01.csv and out/entitlements.csv.
+
+        """,
+    }
+  })
+}
+
+test "a list's row is passed over if its issue has gone, and found however it's spelled"
+    with scenarios {
+  with_bo_unrecorded(() => {
+    write_file("mag/out/{first_list}", "Issue,Subscriber\n0,bo\n1, ANN \n,\n")
+    expect run_command("preview mag 2").exit_code == 0
+    add_line("out/{first_list}", " 1 ,BO")
+    expect run_command("preview mag 2") == lost_copy(first_list, "BO", "1")
+  })
+}
+
+test "a lost copy can be put back with any mailing or none" with scenarios {
+  row = each("1,bo,1,1", ",bo,1,0", "2,bo,1,1")
+  with_bo_unrecorded(() => {
+    add_line("mailings.csv", row)
+    expect run_command("send mag 2").exit_code == 0
+  })
+}
+
+test "a list that can't be read is refused, and deleting it and rerunning remakes it"
+    with scenarios {
+  command = each("send", "preview")
+  (bytes, problem) = each(
+    (concat([""]), `, line 1: there's no column "subscriber"`),
+    (concat(["subscriber,name\nann,Ann\n"]), `, line 1: there's no column "issue"`),
+    (concat(["subscriber,issue\n\"ann,44/45\n"]), ", line 2: a quote isn't closed"),
+    (concat(["subscriber,issue\nann,\n"]), ", line 2: the subscriber or the issue is blank"),
+    (concat(["subscriber,issue\n", [0xe9], ",44/45\n"]), ": save this file as CSV in UTF-8"),
+  )
+  with_example(() => {
+    _ = run_command("send mag 44/45")
+    (history, list) = (text_of("mailings.csv"), text_of("out/{january_list}"))
+    write_file("mag/out/{january_list}", bytes)
+    expect run_command("{command} mag 46") == refusal(
+      "out/{january_list}{problem} "
+        + "(this list can't be read: deleting it and rerunning issue 44/45 remakes it)"
+    )
+
+    scenarios.remove_file("mag/out/{january_list}")
+    expect run_command("send mag 44/45").exit_code == 0
+    expect (text_of("mailings.csv"), text_of("out/{january_list}")) == (history, list)
+  })
+}
+
 test "whichever copy the history loses, no command goes on while it's on a list" with scenarios {
   lost = each(0..11)
   command = "{each("send", "preview")} mag {each("43", "44/45", "47")}"
@@ -535,6 +591,8 @@ const awkward: List<Text> = [
   "=",
   "-",
   "'",
+  "'=",
+  ";=",
   "İ",
   "e\u{301}",
 ]

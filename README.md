@@ -16,6 +16,15 @@ same copies and deducts nothing, so that's also what to do after a crash.
 It exits with 1 for a mistake in the records or an issue that can't be mailed, 2 for a wrong
 command line, and 3 if a file can't be read or written.
 
+## Check lines
+
+Both commands end with a `Check:` line for each of these. They change no file or exit code.
+
+- Someone with issues remaining misses this one because their renewal starts later. This is said
+  until the issue is on record. Move the start back if they should have it.
+- The issue was already on record, as it is after even one typed row with `mailing` filled in, but
+  somebody is still due it. They get it as a back issue.
+
 ## The files
 
 The folder needs all five, as comma-separated UTF-8, even if some have only their headings. Dates
@@ -114,8 +123,8 @@ proved that the check can't be skipped.
   read, and know a person only by their id, so someone who's entered under two ids gets two copies.
 - Noticing that a copy on a list, or its whole mailing, has gone from mailings.csv.
 - That the two commands run the mailing, and that `send` writes both reports, under the right names.
-- Turning the reports into CSV or a table on the screen, the counts that are printed, the messages
-  and the exit codes.
+- Turning the reports into CSV or a table on the screen, the counts that are printed, the messages,
+  the Check lines and the exit codes.
 - Kills, power cuts, disk failures and two runs at once, which are simulated.
 
 Years of edits, copies sent by hand, previews, reruns and skipped issues are run through the command

@@ -2,7 +2,9 @@ import cli
 import io
 import system
 import time { Date }
+import ./account { Issue }
 import ./books { Books, PassedOver, SkippedIssue }
+import ./checks
 import ./folder
 import ./lists
 import ./records { Records }
@@ -52,15 +54,17 @@ fn preview(place: Path, issue: Str) -> Text {
   saved_reports = folder.report_names(place)
   var books = folder.read_records(place).read_books()
   check_lists(place, saved_reports, books)
-  mailing = date_of(books, issue)
-  status = if books.is_on_record(mailing) { "was already mailed:" } else { "would send" }
+  current = issue_named(books, issue)
+  mailing = current.date
+  is_rerun = books.is_on_record(mailing)
+  status = if is_rerun { "was already mailed:" } else { "would send" }
   mail(edit books, mailing)
 
   [
     "Issue {issue} {status} {reports.summary(books, mailing)}. Nothing was changed.\n",
     reports.mailing_list(books, mailing).for_screen(),
     reports.entitlements(books).for_screen(),
-  ].join("\n")
+  ].join("\n") + checks.after_run(books, current, is_rerun)
 }
 
 fn send(place: Path, issue: Str) -> Text {
@@ -93,7 +97,8 @@ fn send(place: Path, issue: Str) -> Text {
   records = folder.read_records(place)
   var books = records.read_books()
   check_lists(place, folder.report_names(place), books)
-  mailing = date_of(books, issue)
+  current = issue_named(books, issue)
+  mailing = current.date
   is_rerun = books.is_on_record(mailing)
   mail(edit books, mailing)
 
@@ -117,7 +122,7 @@ fn send(place: Path, issue: Str) -> Text {
     "Issue {issue} has nobody to go to, so nothing was recorded and there's no list."
   }
 
-  "{outcome}\nWrote {written}.\n"
+  "{outcome}\nWrote {written}.\n{checks.after_run(books, current, is_rerun)}"
 }
 
 // A list is named by its date, since an issue's name, such as 44/45, may not suit a file.
@@ -182,9 +187,8 @@ fn save_reports(place: Path, books: Books, mailing: Date) -> Text {
   written.join(" and ")
 }
 
-fn date_of(books: Books, issue: Str) -> Date {
-  books.calendar.find(issue)?.date
-    else fail Mistake { message: "there's no issue {issue} in issues.csv" }
+fn issue_named(books: Books, issue: Str) -> Issue {
+  books.calendar.find(issue) else fail Mistake { message: "there's no issue {issue} in issues.csv" }
 }
 
 fn mail(edit books: Books, mailing: Date) {

@@ -479,6 +479,69 @@ test "whichever copy the history loses, no command goes on while it's on a list"
   })
 }
 
+test "a first run names whoever misses the issue because their renewal starts later"
+    with scenarios {
+  scenarios.run(main, autostart: false, () => {
+    write_magazine(
+      with_a_double,
+      [ann, bo, cy, "di,Di Patel,40 High St"],
+      [
+        "S1,ann,2026-01-01,3",
+        "S2,ann,2026-05-01,6",
+        "S3,bo,2026-01-01,12",
+        "S4,cy,2026-05-01,6",
+        "S5,di,2026-01-01,3",
+        "S6,di,2026-05-01,6",
+      ],
+      mailings: ["ann", "bo", "di"].flat_map(id => ["1,{id},1,1", "2/3,{id},2/3,2"]),
+      suspensions: ["di,2026-03-20,2026-04-10"],
+    )
+    expect run_command("send mag 4") == CommandResult {
+      stdout: """
+        Issue 4 is recorded as sent: 1 copy (0 back issues) to 1 subscriber.
+        Wrote out/mailing-list-2026-04-01.csv and out/entitlements.csv.
+
+        Check: ann has 6 remaining, but misses this issue because their renewal starts later.
+
+        """,
+    }
+
+    expect not run_command("send mag 4").stdout.contains("Check:")
+  })
+}
+
+test "an issue that one typed row has closed says how many are still due it" with scenarios {
+  scenarios.run(main, autostart: false, () => {
+    write_magazine(
+      monthly(2),
+      [ann, bo, cy],
+      ["S1,ann,2026-01-01,6", "S2,bo,2026-01-01,6", "S3,cy,2026-01-01,6"],
+      mailings: ["1,ann,1,1", "1,bo,1,1", "1,cy,1,1", "2,ann,2,1"],
+    )
+    expect run_command("send mag 2") == CommandResult {
+      stdout: """
+        Issue 2 was already mailed: 1 copy (0 back issues) to 1 subscriber.
+        Nothing more was deducted. Post this list only once.
+        Wrote out/mailing-list-2026-02-01.csv and out/entitlements.csv.
+
+        Check: this issue is still due to 2 subscribers, as a back issue.
+
+        """,
+    }
+  })
+}
+
+test "a Check stays on one line whatever an id holds" with scenarios {
+  id = "\"a{each("\n", "\r", "\u{b}", "\u{1b}", "\u{85}", "\u{2028}", "\u{2029}")}b\""
+  scenarios.run(main, autostart: false, () => {
+    write_magazine(monthly(1), ["{id},Ann,Ashby"], ["S1,{id},2026-01-01,0", "S2,{id},2026-02-01,6"])
+    expect run_command("send mag 1").stdout.lines()[2..] == [
+      "",
+      "Check: a\u{fffd}b has 6 remaining, but misses this issue because their renewal starts later.",
+    ]
+  })
+}
+
 test "a year of edits and mailings matches a plain model" (steps: List<(Month, Step)>)
     with scenarios {
   scenarios.run(main, autostart: false, () => play_year(steps))
@@ -515,7 +578,8 @@ fn play_year(steps: [(Month, Step)]) {
   }
 }
 
-// Runs a command on the model's files, and returns what it printed, or none if it rightly refused.
+// Runs a command on the model's files, and returns what it printed above its Check lines, or none
+// if it rightly refused.
 fn run_on(magazine: Model, command: Str, month: Month) -> Text? {
   for (name, text) in magazine.files() { write_file("mag/{name}", text) }
   result = run_command("{command} mag {month}")
@@ -526,7 +590,13 @@ fn run_on(magazine: Model, command: Str, month: Month) -> Text? {
   }
 
   expect (result.exit_code, result.stderr) == (0, "")
-  result.stdout
+  expected = magazine.checks(month)
+  ending = if expected.is_empty() { "" } else { "\n{expected.join("\n")}\n" }
+  expect result.stdout.ends_with("\n{ending}")
+
+  printed = result.stdout.trim_suffix(ending)
+  expect not printed.contains("Check:") and not printed.ends_with("\n\n")
+  printed
 }
 
 fn refusal_of(magazine: Model, month: Month) -> CommandResult? {

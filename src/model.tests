@@ -238,6 +238,34 @@ pub fn Model.mail(edit self, now: Month) {
   }
 }
 
+// The Check lines of a run for this month's issue, from how things stand before it.
+pub fn Model.checks(self, now: Month) -> List<Text> {
+  if @is_on_record(now) {
+    return match Reader.all.count(reader => @should_get(reader, now)) {
+      0 => []
+      1 => ["Check: this issue is still due to 1 subscriber, as a back issue."]
+      else => ["Check: this issue is still due to 2 subscribers, as a back issue."]
+    }
+  }
+
+  var after = copy self, lines = List<Text>()
+  after.mail(now)
+  for reader in Reader.all {
+    if after.has(reader, now) or after.left(reader) == 0 or @is_away(reader, now) { continue }
+    starts = @bought.filter(each => each.reader == reader).map(each => each.start)
+    if starts.all(start => start > issue_day(now)) { continue }
+
+    // The reason that the line gives has to be true.
+    expect starts.any(start => start > issue_day(now))
+    lines.push(
+      "Check: {reader.name} has {after.left(reader)} remaining, "
+        + "but misses this issue because their renewal starts later."
+    )
+  }
+
+  lines
+}
+
 pub fn Model.list(self, now: Month) -> List<Text> {
   @sent.filter(each => each.mailing == now).map(each => {
     id = each.reader.name

@@ -1,0 +1,41 @@
+// What the manager should look into after a run, though it doesn't stop one.
+import printf
+import ./account { Issue }
+import ./books { Books }
+
+// Returns the text that ends a command's output, which is empty if there's nothing to check.
+// `books` are as the run left them.
+pub fn after_run(books: Books, issue: Issue, is_rerun: Bool) -> Text {
+  notices = if is_rerun { still_due(books, issue) } else { held_back(books, issue) }
+  if notices.is_empty() { return "" }
+
+  // An id may hold a line break.
+  lines = notices.map(notice => "Check: {printf.replace_control_chars(notice)}\n")
+  "\n{lines.join("")}"
+}
+
+// After a first run, only a renewal that starts later can have kept the issue from these people.
+fn held_back(books: Books, issue: Issue) -> List<Text> {
+  var notices = List<Text>()
+  for subscriber in books.subscribers {
+    account = subscriber.account
+    if account.remaining > 0
+        and not account.has_received(issue)
+        and not account.is_suspended_on(issue.date)
+        and account.subscriptions.any(each => each.start <= issue.date) {
+      notices.push(
+        "{subscriber.id} has {account.remaining} remaining, "
+          + "but misses this issue because their renewal starts later."
+      )
+    }
+  }
+
+  notices
+}
+
+fn still_due(books: Books, issue: Issue) -> List<Text> {
+  waiting = books.subscribers.count(subscriber => subscriber.account.is_due(issue))
+  if waiting == 0 { return [] }
+
+  ["this issue is still due to {waiting.with_noun("subscriber")}, as a back issue."]
+}

@@ -24,6 +24,8 @@ Both commands end with a `Check:` line for each of these. They change no file or
   until the issue is on record. Move the start back if they should have it.
 - The issue was already on record, as it is after even one typed row with `mailing` filled in, but
   somebody is still due it. They get it as a back issue.
+- A subscriber has the same name and address as an earlier row, ignoring case and surrounding
+  spaces. Both ids still get their copies. Other spellings, such as Street for St, aren't noticed.
 
 ## The files
 

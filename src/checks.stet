@@ -1,12 +1,14 @@
 // What the manager should look into after a run, though it doesn't stop one.
 import printf
+import unicode
 import ./account { Issue }
 import ./books { Books }
 
 // Returns the text that ends a command's output, which is empty if there's nothing to check.
 // `books` are as the run left them.
 pub fn after_run(books: Books, issue: Issue, is_rerun: Bool) -> Text {
-  notices = if is_rerun { still_due(books, issue) } else { held_back(books, issue) }
+  missed = if is_rerun { still_due(books, issue) } else { held_back(books, issue) }
+  notices = missed + entered_twice(books)
   if notices.is_empty() { return "" }
 
   // An id may hold a line break.
@@ -38,4 +40,18 @@ fn still_due(books: Books, issue: Issue) -> List<Text> {
   if waiting == 0 { return [] }
 
   ["this issue is still due to {waiting.with_noun("subscriber")}, as a back issue."]
+}
+
+fn entered_twice(books: Books) -> List<Text> {
+  var first_ids = Map<(Text, Text), Text>(), notices = List<Text>()
+  for subscriber in books.subscribers {
+    person = (unicode.name_key(subscriber.name), unicode.name_key(subscriber.address))
+    if first_ids.get(person) is some(first_id) {
+      notices.push("{subscriber.id} has the same name and address as {first_id}.")
+    } else {
+      first_ids[person] = subscriber.id
+    }
+  }
+
+  notices
 }

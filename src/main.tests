@@ -531,6 +531,59 @@ test "an issue that one typed row has closed says how many are still due it" wit
   })
 }
 
+test "one person under two ids gets both copies, and a Check" with scenarios {
+  scenarios.run(main, autostart: false, () => {
+    write_magazine(
+      monthly(1),
+      [ann, "bo,Bo Reyes,1 Elm St", "ann2,ANN REYES,1 elm st"],
+      ["S1,ann,2026-01-01,6", "S2,bo,2026-01-01,6", "S3,ann2,2026-01-01,6"],
+    )
+    expect run_command("send mag 1") == CommandResult {
+      stdout: """
+        Issue 1 is recorded as sent: 3 copies (0 back issues) to 3 subscribers.
+        Wrote out/mailing-list-2026-01-01.csv and out/entitlements.csv.
+
+        Check: ann2 has the same name and address as ann.
+
+        """,
+    }
+  })
+}
+
+test "repeated people come last, in the file's order, each with their first id" with scenarios {
+  command = each("send", "preview")
+  scenarios.run(main, autostart: false, () => {
+    write_magazine(
+      monthly(3),
+      [
+        "z,Cléo,3 Quay Ln",
+        ann,
+        "y,\u{a0}CLÉO ,3 quay ln\u{a0}",
+        "moved,Ann Reyes,1 Elm Street",
+        "\"ann\n2\",Ann Reyes,1 Elm St",
+        "x,Cléo,3 Quay Ln",
+      ],
+      ["S1,x,2026-01-01,1", "S2,x,2026-04-01,6", "S3,y,2026-01-01,6"],
+      mailings: ["1,x,1,1"],
+    )
+    repeats = [
+      "Check: y has the same name and address as z.",
+      "Check: ann\u{fffd}2 has the same name and address as ann.",
+      "Check: x has the same name and address as z.",
+    ].join("\n")
+
+    expect run_command("{command} mag 3")
+      == refusal("issue 2 hasn't been mailed yet: send it first, or add it to mailings.csv")
+    expect run_command("{command} mag 1").stdout.ends_with(
+      "\n\nCheck: this issue is still due to 1 subscriber, as a back issue.\n{repeats}\n"
+    )
+    expect run_command("{command} mag 2").stdout.ends_with(
+      "\n\nCheck: x has 6 remaining, but misses this issue because their renewal starts later.\n"
+        + "{repeats}\n"
+    )
+  })
+}
+
 test "a Check stays on one line whatever an id holds" with scenarios {
   id = "\"a{each("\n", "\r", "\u{b}", "\u{1b}", "\u{85}", "\u{2028}", "\u{2029}")}b\""
   scenarios.run(main, autostart: false, () => {

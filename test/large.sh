@@ -1,9 +1,10 @@
 #!/bin/sh
 # Runs the built program, $PROGRAM, on ten years of a monthly with 10,000 subscribers. They all
 # started with issue 11, and every tenth one has just had that start moved back to issue 1.
+# Every past mailing's list is in out/, so each run reads a million rows back.
 set -eu
 
-mkdir mag
+mkdir -p mag/out
 cd mag
 awk 'BEGIN {
   print "issue,date,counts_as" > "issues.csv"
@@ -19,7 +20,13 @@ awk 'BEGIN {
     printf "s%d,r%d,2017-%s-01,130\n", s, s, (s % 10 ? "11" : "01") > "subscriptions.csv"
   }
   for (n = 11; n < 120; n++) {
-    for (s = 1; s <= 10000; s++) printf "%d,r%d,%d,1\n", n, s, n > "mailings.csv"
+    list = sprintf("out/mailing-list-%d-%02d-01.csv", 2017 + int((n - 1) / 12), (n - 1) % 12 + 1)
+    print "subscriber,name,address,issue,kind,charged" > list
+    for (s = 1; s <= 10000; s++) {
+      printf "%d,r%d,%d,1\n", n, s, n > "mailings.csv"
+      printf "r%d,Reader %d,%d High St,%d,current,1\n", s, s, s, n > list
+    }
+    close(list)
   }
 }'
 
@@ -31,3 +38,10 @@ test "$(wc -l < mailings.csv)" -eq 1110001
 test "$(wc -l < out/mailing-list-2026-12-01.csv)" -eq 20001
 test "$(grep -c ',130,110,20' out/entitlements.csv)" -eq 9000
 test "$(grep -c ',130,120,10' out/entitlements.csv)" -eq 1000
+
+grep -v '^119,r10000,' mailings.csv > ../fewer.csv
+mv ../fewer.csv mailings.csv
+status=0
+"$PROGRAM" send . 120 2> ../refusal.txt || status=$?
+test "$status" -eq 1
+grep -q '2026-11-01.csv lists a copy .*(subscriber r10000, issue 119)' ../refusal.txt

@@ -131,4 +131,5 @@ proved that the check can't be skipped.
 
 Years of edits, copies sent by hand, previews, reruns and skipped issues are run through the command
 and compared with a separate model. Forty of them are the same in every run, and more are generated.
-With 10,000 subscribers and a million past copies, `send` takes a few seconds and about 400 MB.
+With 10,000 subscribers and a million past copies, all of them on lists in out/, `send` takes a few
+seconds and about 400 MB.

@@ -156,6 +156,7 @@ fn Account.stays_above(self, floor: Int, date: Date) -> Bool {
 pub fn Account.is_due(self, issue: Issue) -> Bool {
   claim result == rules.is_owed(self, issue.date)
 
+  // The first test follows from the last, and is there to pass over lapsed subscribers quickly.
   proof rules.is_reached_in_the_end(self, issue.date)
   @remaining > 0
     and not @has_received(issue)
@@ -167,7 +168,7 @@ pub fn Account.is_due(self, issue: Issue) -> Bool {
 // A double issue costs one if that's enough to make them run out, now or before a renewal starts.
 fn Account.send_copy(edit self, issue: Issue, mailing: Date) {
   proved require issue.date <= mailing and rules.is_owed(self, issue.date)
-  claim @received.size == old @received.size + 1 and rules.only_adds_copies(old self, self)
+  claim rules.only_adds_copies(old self, self)
   claim @received.last() is some(sent)
     and @received == old @received + [sent]
     and sent.issue == issue
@@ -175,6 +176,8 @@ fn Account.send_copy(edit self, issue: Issue, mailing: Date) {
     and (sent.charged == issue.counts_as
       or (sent.charged == 1 and not rules.stays_above(self, 0, mailing)))
   claim rules.charges_nothing_early(old self, self)
+
+  // A copy never undoes running out, and only brings it about on the mailing's date or later.
   claim every date: Date {
     rules.stays_above(old self, 0, date) or not rules.stays_above(self, 0, date)
   }

@@ -274,6 +274,7 @@ pub proof fn owed_means_renewed_in_time(
   }
 }
 
+// As `left_on`, for the day before this date.
 pub spec fn left_before(account: Account, date: Date) -> Int {
   account.subscriptions.sum(each => if each.start < date { each.issues } else { 0 })
     - account.received.sum(each => {

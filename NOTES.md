@@ -1,9 +1,12 @@
 # Notes
 
 ## Open questions
-- **Should a list be checked if no issue in the calendar has its date?** It isn't, since the ticket
-  names only each calendar issue's list. So if a mailed issue's date is changed and it isn't rerun,
-  a row that's then deleted from mailings.csv goes unnoticed, and that copy is sent again.
+- **Should `remind` stop if a list of notices in out/ has a row that notices.csv has lost?** It
+  doesn't, since the ticket only calls for that check on mailing lists, and says to create a missing
+  notices.csv. So if that file or one of its rows is deleted, the notice can be given again.
+- **Is a notice's `mailing` unknown if the calendar has that issue, but it has no mailing on
+  record?** It's accepted, and the notice still counts as given. Otherwise undoing a mailing would
+  mean deleting the record of notices that may have been posted.
 
 ## Rules that must always hold
 1. Nobody gets the same issue twice, whichever subscription it first went out under.
@@ -17,9 +20,12 @@
 8. Once I've run out, a renewal pays only for issues from its own start, and none is charged before
    it starts.
 9. A copy that's on a list in out/ is never sent again.
+10. If nothing is edited, the mailings that follow a forecast are exactly as it said.
+11. Nobody gets the same notice again without buying more, and none is listed unless it's on record.
+12. Forecasts and notices use up nobody's issues.
 
 ## Other rules
-- Ids, issue names and headings match whatever their case or the spaces around them.
+- Ids, issue names, notices and headings match whatever their case or the spaces around them.
 - Any mistake in the files stops the run before anything is written, and the first is reported.
   That includes a blank name or address, a repeated id, a copy that's recorded twice, and a
   history that uses more than was bought. So to cancel a subscription, lower its `issues` no
@@ -27,19 +33,26 @@
 - A copy that was sent stays charged as recorded, even if a suspension is later entered over it, the
   start is moved past it, or it drew on a renewal that hadn't started.
 - An issue that nobody is due isn't recorded and has no list, though the entitlements are written.
-  It can be sent again until a later one has gone out. After that both commands refuse it, and it
-  only goes as a back issue.
+  It can be sent again until a later one has gone out. After that `send` and `preview` refuse it,
+  and it only goes as a back issue.
 - A rerun, even of an old issue, lists the same copies whatever has been edited since. It uses
   today's names and addresses and writes today's entitlements.
 - One row in mailings.csv with `mailing` filled in closes that issue, and whoever else is due it
   gets it as a back issue. A run for an issue that's on record says how many they are.
 - A renewal with a later start adds to what's left at once, but if the earlier subscription runs out
   first, delivery waits until that date. A first run names each subscriber who misses it that way.
-- Two ids with the same name and address each get their copies, and every run says so.
-- Each row of a calendar issue's list in out/ needs its copy in mailings.csv, with any mailing or
-  none, unless its subscriber or issue has left the files. Otherwise, or if the list can't be read,
-  both commands refuse.
+- Two ids with the same name and address each get their copies, and `send` and `preview` say so.
+- Each row of a mailing list in out/ needs its copy in mailings.csv, with any mailing or none, unless
+  its subscriber or issue has left the files. Otherwise, or if the list can't be read, every command
+  refuses. A list is any file named mailing-list-DATE.csv, even if no issue now has that date.
+- Someone ends with the issue on whose date their last charged copy, past or forecast, counts as
+  sent. They have no ending if they'd have issues left when the calendar ends, or are never charged.
+- A notice is `early` for an ending in the three issues after the latest mailing, `final` for that
+  mailing's issue, and `lapsed` for the two before it. None goes to someone who's suspended on its
+  date, has bought issues that start after it, or has had that notice with as many bought or more.
+- One row in notices.csv closes that mailing's notices. A rerun lists the same ones with `ends_with`
+  as recorded, in today's order of subscribers, and `forecast` shows those too.
 - The clock is never read. A mailing counts as happening on its issue's date.
-- In the two reports, a cell that a spreadsheet would run as a formula gets a ' in front. One such
-  as 007 or 1/2 doesn't, though a spreadsheet may turn it into a number or a date.
-- A second `send` in the same folder waits for the first.
+- In the files in out/, a cell that a spreadsheet would run as a formula gets a ' in front. One
+  such as 007 or 1/2 doesn't, though a spreadsheet may turn it into a number or a date.
+- A `send` or a `remind` waits for any other that's running in the same folder.

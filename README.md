@@ -47,8 +47,8 @@ you send, so that you don't save an old copy over the new one.
 **Keep the lists in out/ too.** If a copy that's on one, or its whole mailing, has gone from
 mailings.csv, both commands stop and say so. Put the rows back from the list, with `mailing` filled
 in. They also stop at a list whose `subscriber` and `issue` columns can't be read: delete it, and
-rerun its issue to remake it. A list is found by its issue's date, so if you change the date of an
-issue that has gone out, rerun that issue.
+rerun its issue to remake it. The rows of every `mailing-list-DATE.csv` are checked, even if no
+issue now has that date.
 
 ## What happens when
 

@@ -128,17 +128,27 @@ fn send(place: Path, issue: Str) -> Text {
 // A list is named by its date, since an issue's name, such as 44/45, may not suit a file.
 fn list_name(mailing: Date) -> Text { "mailing-list-{mailing}.csv" }
 
+// Returns none for a file that isn't a mailing list.
+fn list_date(file_name: Str) -> Date? {
+  rest = try file_name.strip_prefix("mailing-list-")
+  Date.parse(try rest.strip_suffix(".csv"))
+}
+
 // A list is written only from what's on record. So a mailing or a copy that's only on a list shows
 // that the history has lost rows, and that going on would send those copies again. A list of no
 // copies, as earlier versions wrote, shows nothing.
 fn check_lists(place: Path, saved_reports: [Text], books: Books) {
   checker = lists.Checker.new(books)
-  for issue in books.calendar.issues {
-    if not saved_reports.has(list_name(issue.date)) { continue }
+  for file_name in saved_reports {
+    date = list_date(file_name) else continue
+    list = folder.read_report(place, file_name)
 
-    list = folder.read_report(place, list_name(issue.date))
-    name = books.calendar.name_on(issue.date)
-    if not books.is_on_record(issue.date) and not reports.has_only_headings(list.bytes) {
+    // No issue has the list's date if that's been changed since. Its rows still have to be on
+    // record.
+    issue = books.calendar.names.get(date)
+    if issue is some(name)
+        and not books.is_on_record(date)
+        and not reports.has_only_headings(list.bytes) {
       fail Mistake {
         message: "{list.name} lists copies of a mailing that isn't in mailings.csv (issue {name}): "
           + "if they were posted, put their rows back, and otherwise delete that list",
@@ -146,8 +156,9 @@ fn check_lists(place: Path, saved_reports: [Text], books: Books) {
     }
 
     first_lost = checker.first_lost_copy(list) catch e {
+      its_issue = if issue is some(name) { "issue {name}" } else { "its issue" }
       fail Mistake {
-        message: "{e.message} (this list can't be read: deleting it and rerunning issue {name} remakes it)",
+        message: "{e.message} (this list can't be read: deleting it and rerunning {its_issue} remakes it)",
       }
     }
 

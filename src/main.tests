@@ -479,6 +479,43 @@ test "whichever copy the history loses, no command goes on while it's on a list"
   })
 }
 
+// As `with_bo_unrecorded`, after issue 1 has been moved away from its list's date.
+fn with_a_redated_list(scene: fn()) {
+  with_bo_unrecorded(() => {
+    write_file("mag/issues.csv", text_of("issues.csv").replace("2026-01-01", "2026-01-05"))
+    scene()
+  })
+}
+
+test "a list's rows are checked even if no issue now has its date" with scenarios {
+  command = each("send mag 2", "preview mag 2")
+  with_a_redated_list(() => {
+    expect run_command(command) == lost_copy(first_list, "bo", "1")
+    expect text_of("mailings.csv") == "mailing,subscriber,issue,charged\n1,ann,1,1\n"
+
+    add_line("mailings.csv", "1,bo,1,1")
+    expect run_command(command).exit_code == 0
+  })
+}
+
+test "a list that can't be read is refused even if no issue now has its date" with scenarios {
+  with_a_redated_list(() => {
+    write_file("mag/out/{first_list}", "subscriber,name\nann,Ann\n")
+    expect run_command("send mag 2") == refusal(
+      "out/{first_list}, line 1: there's no column \"issue\" "
+        + "(this list can't be read: deleting it and rerunning its issue remakes it)"
+    )
+  })
+}
+
+test "other files in out/ aren't taken for mailing lists" with scenarios {
+  name = each("mailing-list-old.csv", "mailing-list-2026-01-01.csv.bak", "notices-2026-01-01.csv")
+  with_example(() => {
+    write_file("mag/out/{name}", "not a list")
+    expect run_command("send mag 44/45").exit_code == 0
+  })
+}
+
 test "a first run names whoever misses the issue because their renewal starts later"
     with scenarios {
   scenarios.run(main, autostart: false, () => {

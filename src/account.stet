@@ -239,3 +239,23 @@ pub fn Account.mail(edit self, calendar: [Issue], mailing: Date) {
   proof rules.owed_means_renewed_in_time(before, self, calendar, mailing)
   proof rules.nothing_owed_means_nothing_withheld(self, calendar, mailing)
 }
+
+// Makes the mailing of each issue in turn, from `calendar[first]` to the last.
+pub fn Account.mail_each(edit self, calendar: [Issue], first: Size) {
+  proved require in_order_of_date(calendar) and first <= calendar.size
+
+  // A mailing leaves nothing owed, so the next one only has to look at the issues since. Without
+  // that, forecasting a weekly would take minutes.
+  var settled: Size = 0
+  for at in first..calendar.size {
+    mailing = calendar[at].date
+    @mail(calendar[settled..at + 1], mailing)
+    if not @is_suspended_on(mailing) { settled = at + 1 }
+  }
+}
+
+// When the last charged copy counts as sent. It's none if there are issues left, or no such copy.
+pub fn Account.ends_on(self) -> Date? {
+  if @remaining > 0 { return none }
+  @received.filter(delivery => delivery.charged > 0).map(delivery => delivery.sent_on()).max()
+}

@@ -22,6 +22,17 @@ pub fn Books.is_on_record(self, mailing: Date) -> Bool {
   })
 }
 
+pub fn Books.latest_mailing(self) -> Date? {
+  var latest: Date? = none
+  for subscriber in @subscribers {
+    for delivery in subscriber.account.received {
+      if delivery.mailing is some(date) { latest = max(date, latest else date) }
+    }
+  }
+
+  latest
+}
+
 // An issue's mailing is closed once it, or a later one, is on record.
 fn Books.is_closed(self, mailing: Date) -> Bool {
   claim result == rules.is_closed(self, mailing)

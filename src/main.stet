@@ -6,6 +6,7 @@ import ./account { Issue }
 import ./books { Books, PassedOver, SkippedIssue }
 import ./checks
 import ./folder
+import ./forecast { Forecast }
 import ./lists
 import ./records { Records }
 import ./reports
@@ -16,7 +17,8 @@ import ./sheet { Mistake }
 // FOLDER has issues.csv, subscribers.csv, subscriptions.csv, suspensions.csv and mailings.csv.
 type Command =
   | preview(folder: cli.File, issue: Text)  // show what would be sent, and change nothing
-  | send(folder: cli.File, issue: Text)     // record the mailing, and write its list in FOLDER/out
+  | send(folder: cli.File, issue: Text)  // record the mailing, and write its list in FOLDER/out
+  | forecast(folder: cli.File)  // show the mailings to come, and when each subscriber ends
 
 Command is cli.Cli
 
@@ -43,6 +45,7 @@ fn run(command: Command) {
   io.write_stdout(match command {
     :preview(place, issue) => preview(place.path(), issue)
     :send(place, issue) => send(place.path(), issue)
+    :forecast(place) => show_forecast(place.path())
   })
 }
 
@@ -123,6 +126,20 @@ fn send(place: Path, issue: Str) -> Text {
   }
 
   "{outcome}\nWrote {written}.\n{checks.after_run(books, current, is_rerun)}"
+}
+
+fn show_forecast(place: Path) -> Text {
+  claim never uses files except [files.read]
+
+  // As in `preview`, there's no lock, so the lists are looked for before the history is read.
+  saved_reports = folder.report_names(place)
+  books = folder.read_records(place).read_books()
+  check_lists(place, saved_reports, books)
+  ahead = Forecast.new(books)
+
+  [reports.print_order(books, ahead).for_screen(), reports.endings(books, ahead).for_screen()].join(
+    "\n"
+  )
 }
 
 // A list is named by its date, since an issue's name, such as 44/45, may not suit a file.

@@ -488,7 +488,7 @@ fn with_a_redated_list(scene: fn()) {
 }
 
 test "a list's rows are checked even if no issue now has its date" with scenarios {
-  command = each("send mag 2", "preview mag 2")
+  command = each("send mag 2", "preview mag 2", "forecast mag")
   with_a_redated_list(() => {
     expect run_command(command) == lost_copy(first_list, "bo", "1")
     expect text_of("mailings.csv") == "mailing,subscriber,issue,charged\n1,ann,1,1\n"
@@ -804,4 +804,115 @@ fn expect_text_survives(text: Str) {
 // A report's cells after the headings, without the marks that keep them from running as formulas.
 fn cells_of(name: Str) -> List<List<Text>> {
   csv.rows(text_of("out/{name}"), ',')[1..].map(row => row.map(cell => csv.unescape_formula(cell)))
+}
+
+const first_months: List<Text> = [
+  "jan,2026-01-01,1",
+  "feb,2026-02-01,1",
+  "mar,2026-03-01,1",
+  "apr,2026-04-01,1",
+  "may,2026-05-01,1",
+  "jun,2026-06-01,1",
+]
+
+// The rows of subscribers.csv for these people, who live along one street.
+fn neighbors(names: [Text]) -> List<Text> {
+  List.filled_by(names.size, at => "{names[at].lower_ascii()},{names[at]},{at + 1} Elm St")
+}
+
+// The rows of mailings.csv for an issue that went to these people.
+fn mailed_to(issue: Str, ids: Str) -> List<Text> { ids.words().map(id => "{issue},{id},{issue},1") }
+
+// Ten subscribers who each end in a different way, just after May's mailing.
+fn with_ten_after_may(scene: fn()) {
+  scenarios.run(main, autostart: false, () => {
+    write_magazine(
+      first_months + ["summer,2026-07-01,2", "sep,2026-09-01,1"],
+      neighbors(["Ann", "Bo", "Cy", "Di", "Ed", "Flo", "Gus", "Hal", "Ivy", "Jo"]),
+      [
+        "s1,ann,2026-01-01,7",
+        "s2,bo,2026-01-01,5",
+        "s3,cy,2026-01-01,3",
+        "s4,di,2026-01-01,2",
+        "s5,ed,2026-01-01,5",
+        "s6,flo,2026-03-01,4",
+        "s7,gus,2026-01-01,5",
+        "s8,hal,2026-01-01,6",
+        "s9,ivy,2026-01-01,12",
+        "s10,gus,2026-06-15,3",
+      ],
+      mailings: mailed_to("jan", "ann bo cy di ed gus hal ivy")
+        + mailed_to("feb", "ann bo cy di ed gus hal ivy")
+        + mailed_to("mar", "ann bo cy ed gus hal ivy")
+        + mailed_to("apr", "ann bo ed gus hal ivy")
+        + mailed_to("may", "ann bo flo gus hal ivy"),
+      suspensions: ["ed,2026-04-15,2026-05-15", "hal,2026-05-20,"],
+    )
+    scene()
+  })
+}
+
+test "a forecast shows the print order and each subscriber's ending, and records nothing"
+    with scenarios {
+  with_ten_after_may(() => {
+    history = text_of("mailings.csv")
+    expect run_command("forecast mag") == CommandResult {
+      stdout: """
+        issue   date        current  back  ending
+        jun     2026-06-01  4        2     2
+        summer  2026-07-01  3        0     1
+        sep     2026-09-01  2        0     1
+
+        subscriber  name  remaining  copies  ends_with
+        ann         Ann   2          2       summer
+        bo          Bo    0          0       may
+        cy          Cy    0          0       mar
+        di          Di    0          0       feb
+        ed          Ed    1          1       jun
+        flo         Flo   3          3       jun
+        gus         Gus   3          2       sep
+        hal         Hal   1          0       -
+        ivy         Ivy   7          3       -
+        jo          Jo    0          0       -
+
+        """,
+    }
+
+    expect text_of("mailings.csv") == history
+  })
+}
+
+// The rows of the forecast's two tables.
+fn forecast_tables() -> (List<Text>, List<Text>) {
+  result = run_command("forecast mag")
+  expect (result.exit_code, result.stderr) == (0, "")
+  [order, endings] = result.stdout.split_text("\n\n").list() else panic("there are two tables")
+  (rows_on_screen(order), rows_on_screen(endings))
+}
+
+test "with no mailing, every issue is forecast, and a copy sent by hand counts on its own date"
+    with scenarios {
+  scenarios.run(main, autostart: false, () => {
+    write_magazine(
+      monthly(3),
+      [ann, bo, cy],
+      ["S1,ann,2026-01-01,2", "S2,bo,2026-01-01,1"],
+      mailings: [",ann,3,1", ",bo,3,0", ",cy,1,0"],
+    )
+    (order, endings) = forecast_tables()
+    expect order == ["1|2026-01-01|2|0|1", "2|2026-02-01|0|0|0", "3|2026-03-01|0|0|1"]
+    expect endings == ["ann|Ann Reyes|1|1|3", "bo|Bo Lind|1|1|1", "cy|Cy Okafor|0|0|-"]
+  })
+}
+
+test "an empty magazine's forecast has only its headings" with scenarios {
+  scenarios.run(main, autostart: false, () => {
+    write_magazine([], [], [])
+    expect forecast_tables() == ([], [])
+  })
+}
+
+test "a forecast that a send overtakes doesn't take the new list for a lost mailing"
+    with scenarios {
+  with_example(() => check_concurrent("forecast mag", "send mag 44/45"))
 }

@@ -1,9 +1,10 @@
-// The mailing list and the entitlements, for the screen or for a spreadsheet.
+// The mailing list, the entitlements and the forecast, for the screen or for a spreadsheet.
 import csv
 import time { Date }
 import unicode
 import ./account { Delivery }
 import ./books { Books, Subscriber }
+import ./forecast { Forecast }
 import ./rules
 
 // The first row has the headings.
@@ -83,6 +84,43 @@ pub fn entitlements(books: Books) -> Report {
       "{account.bought}",
       "{account.used}",
       "{account.remaining}",
+    ])
+  }
+
+  Report { rows }
+}
+
+// Has a row for each issue to come.
+pub fn print_order(books: Books, forecast: Forecast) -> Report {
+  var rows: List<List<Text>> = [["issue", "date", "current", "back", "ending"]]
+  for issue in forecast.issues {
+    date = issue.date
+    current = forecast.outlooks.sum(outlook => {
+      outlook.copies.count(each => each.mailing == date and each.issue.date == date)
+    })
+
+    back = forecast.outlooks.sum(outlook => {
+      outlook.copies.count(each => each.mailing == date and each.issue.date != date)
+    })
+
+    ending = forecast.outlooks.count(outlook => outlook.ends_on == date)
+    rows.push([books.calendar.name_on(date), "{date}", "{current}", "{back}", "{ending}"])
+  }
+
+  Report { rows }
+}
+
+// Has a row for each subscriber.
+pub fn endings(books: Books, forecast: Forecast) -> Report {
+  var rows: List<List<Text>> = [["subscriber", "name", "remaining", "copies", "ends_with"]]
+  for at, subscriber in books.subscribers {
+    outlook = forecast.outlooks[at]
+    rows.push([
+      subscriber.id,
+      subscriber.name,
+      "{subscriber.account.remaining}",
+      "{outlook.copies.size}",
+      if outlook.ends_on is some(date) { books.calendar.name_on(date) } else { "-" },
     ])
   }
 

@@ -671,7 +671,7 @@ fn play_year(steps: [(Month, Step)]) {
 // Runs a command on the model's files, and returns what it printed above its Check lines, or none
 // if it rightly refused.
 fn run_on(magazine: Model, command: Str, month: Month) -> Text? {
-  for (name, text) in magazine.files() { write_file("mag/{name}", text) }
+  write_files_of(magazine)
   result = run_command("{command} mag {month}")
   if refusal_of(magazine, month) is some(expected) {
     expect result == expected
@@ -915,4 +915,85 @@ test "an empty magazine's forecast has only its headings" with scenarios {
 test "a forecast that a send overtakes doesn't take the new list for a lost mailing"
     with scenarios {
   with_example(() => check_concurrent("forecast mag", "send mag 44/45"))
+}
+
+test "forty busy years' forecasts match the model" with scenarios {
+  seed = each(0..40)
+  scenarios.run(main, autostart: false, () => play_year_ahead(model.busy_year(u64(seed))))
+}
+
+test "any busy year's forecasts match the model" (seed: u64) with scenarios {
+  scenarios.run(main, autostart: false, () => play_year_ahead(model.busy_year(seed)))
+}
+
+// The model makes each month's mailing itself, and a forecast stands in for each step's command.
+fn play_year_ahead(steps: [(Month, Step)]) {
+  var magazine = Model.new()
+  for now in 1..=12 {
+    for (month, step) in steps {
+      if month != now { continue }
+      match step {
+        :change(change) => magazine.apply(change)
+        :send(_) | :preview(_) => expect_forecast(magazine)
+      }
+    }
+
+    for month in 1..=now { magazine.mail(month) }
+    expect_forecast(magazine)
+  }
+}
+
+fn write_files_of(magazine: Model) {
+  for (name, text) in magazine.files() { write_file("mag/{name}", text) }
+}
+
+fn expect_forecast(magazine: Model) {
+  write_files_of(magazine)
+  expect forecast_tables() == (magazine.print_order(), magazine.endings())
+  expect text_of("mailings.csv") == magazine.history()
+}
+
+test "in forty busy years, the mailings that follow a forecast are as it said" with scenarios {
+  seed = each(0..40)
+  scenarios.run(main, autostart: false, () => expect_forecast_to_hold(u64(seed), 1 + seed % 10))
+}
+
+test "in any busy year, the mailings that follow a forecast are as it said" (seed: u64, now: Month)
+    with scenarios {
+  scenarios.run(main, autostart: false, () => expect_forecast_to_hold(seed, now))
+}
+
+// Forecasts just before this month's mailing, and compares that with what `send` then does. The
+// model only supplies the files.
+fn expect_forecast_to_hold(seed: u64, now: Month) {
+  var magazine = Model.new()
+  for (month, step) in model.busy_year(seed) {
+    for earlier in 1..min(month, now) { magazine.mail(earlier) }
+    if month <= now + 2 and step is :change(change) { magazine.apply(change) }
+  }
+
+  write_files_of(magazine)
+  (order, endings) = forecast_tables()
+  known = text_of("mailings.csv").lines().size
+  for row in order {
+    expect run_command("send mag {row.cut('|').0}").exit_code == 0
+  }
+
+  history = csv.rows(text_of("mailings.csv"), ',')
+  for row in order {
+    [issue, _, current, back, _] = row.split('|').list() else panic("a row has five cells")
+    sent = history[known..].filter(cells => cells[0] == issue)
+    expect "{sent.count(cells => cells[2] == issue)}" == current
+    expect "{sent.count(cells => cells[2] != issue)}" == back
+  }
+
+  for at, row in endings {
+    [id, _, _, copies, ends_with, ..] = row.split('|').list() else panic("a row has these cells")
+    expect "{history[known..].count(cells => cells[1] == id)}" == copies
+
+    charged = history.filter(cells => cells[1] == id and cells[3] != "0")
+    last = charged.filter_map(cells => cells[0].to_int() else cells[2].to_int()).max()
+    has_ended = rows_of("entitlements.csv")[at].ends_with("|0")
+    expect ends_with == if has_ended and last is some(month) { "{month}" } else { "-" }
+  }
 }

@@ -287,3 +287,49 @@ pub fn Model.entitlements(self) -> List<Text> {
     "{id}|Dr {id}|{@total_bought(reader)}|{@total_used(reader)}|{@left(reader)}"
   })
 }
+
+// How things would stand once every issue after the latest mailing had been sent.
+fn Model.at_year_end(self) -> Model {
+  var after = copy self
+  for month in @last_mailing() + 1..13 { after.mail(month) }
+  after
+}
+
+// The issue that the reader ends with.
+fn Model.ending(self, reader: Reader) -> Month? {
+  after = @at_year_end()
+  if after.left(reader) > 0 { return none }
+  for month in reverse 1..13 {
+    for each in after.sent {
+      if each.reader == reader and each.charged > 0 and (each.mailing else each.month) == month {
+        return month
+      }
+    }
+  }
+
+  none
+}
+
+pub fn Model.print_order(self) -> List<Text> {
+  after = @at_year_end()
+  endings = Reader.all.map(reader => @ending(reader))
+  var rows = List<Text>()
+  for month in @last_mailing() + 1..13 {
+    copies = after.sent.filter(each => each.mailing == month)
+    current = copies.count(each => each.month == month)
+    ending = endings.count(each => each == month)
+    rows.push("{month}|{date_of(issue_day(month))}|{current}|{copies.size - current}|{ending}")
+  }
+
+  rows
+}
+
+pub fn Model.endings(self) -> List<Text> {
+  to_come = copy @at_year_end().sent[@sent.size..]
+  Reader.all.map(reader => {
+    id = reader.name
+    copies = to_come.count(each => each.reader == reader)
+    ends_with = if @ending(reader) is some(month) { "{month}" } else { "-" }
+    "{id}|Dr {id}|{@left(reader)}|{copies}|{ends_with}"
+  })
+}

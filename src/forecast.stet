@@ -7,11 +7,12 @@ import ./books { Books }
 pub data Outlook { copies: List<Delivery>, ends_on: Date? }
 
 // Has the issues after the latest mailing, and an outlook for each subscriber, in the books' order.
-pub data Forecast { issues: List<Issue>, outlooks: List<Outlook> }
+pub data Forecast { latest_mailing: Date?, issues: List<Issue>, outlooks: List<Outlook> }
 
 pub fn Forecast.new(books: Books) -> Forecast {
   calendar = books.calendar.issues
-  first = if books.latest_mailing() is some(latest) {
+  latest_mailing = books.latest_mailing()
+  first = if latest_mailing is some(latest) {
     calendar.partition_point(issue => issue.date <= latest)
   } else {
     0
@@ -26,5 +27,5 @@ pub fn Forecast.new(books: Books) -> Forecast {
     outlooks.push(Outlook { copies, ends_on: account.ends_on() })
   }
 
-  Forecast { issues: calendar[first..], outlooks }
+  Forecast { latest_mailing, issues: calendar[first..], outlooks }
 }

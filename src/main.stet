@@ -8,6 +8,7 @@ import ./checks
 import ./folder
 import ./forecast { Forecast }
 import ./lists
+import ./notices { Register }
 import ./records { Records }
 import ./reports
 import ./rules
@@ -136,10 +137,13 @@ fn show_forecast(place: Path) -> Text {
   books = folder.read_records(place).read_books()
   check_lists(place, saved_reports, books)
   ahead = Forecast.new(books)
+  var register = Register.new(books)
+  register.remind(books, ahead)
 
-  [reports.print_order(books, ahead).for_screen(), reports.endings(books, ahead).for_screen()].join(
-    "\n"
-  )
+  [
+    reports.print_order(books, ahead).for_screen(),
+    reports.endings(books, ahead, register).for_screen(),
+  ].join("\n")
 }
 
 // A list is named by its date, since an issue's name, such as 44/45, may not suit a file.

@@ -863,17 +863,17 @@ test "a forecast shows the print order and each subscriber's ending, and records
         summer  2026-07-01  3        0     1
         sep     2026-09-01  2        0     1
 
-        subscriber  name  remaining  copies  ends_with
-        ann         Ann   2          2       summer
-        bo          Bo    0          0       may
-        cy          Cy    0          0       mar
-        di          Di    0          0       feb
-        ed          Ed    1          1       jun
-        flo         Flo   3          3       jun
-        gus         Gus   3          2       sep
-        hal         Hal   1          0       -
-        ivy         Ivy   7          3       -
-        jo          Jo    0          0       -
+        subscriber  name  remaining  copies  ends_with  notice
+        ann         Ann   2          2       summer     early
+        bo          Bo    0          0       may        final
+        cy          Cy    0          0       mar        lapsed
+        di          Di    0          0       feb        -
+        ed          Ed    1          1       jun        -
+        flo         Flo   3          3       jun        early
+        gus         Gus   3          2       sep        -
+        hal         Hal   1          0       -          -
+        ivy         Ivy   7          3       -          -
+        jo          Jo    0          0       -          -
 
         """,
     }
@@ -901,7 +901,7 @@ test "with no mailing, every issue is forecast, and a copy sent by hand counts o
     )
     (order, endings) = forecast_tables()
     expect order == ["1|2026-01-01|2|0|1", "2|2026-02-01|0|0|0", "3|2026-03-01|0|0|1"]
-    expect endings == ["ann|Ann Reyes|1|1|3", "bo|Bo Lind|1|1|1", "cy|Cy Okafor|0|0|-"]
+    expect endings == ["ann|Ann Reyes|1|1|3|-", "bo|Bo Lind|1|1|1|-", "cy|Cy Okafor|0|0|-|-"]
   })
 }
 
@@ -988,7 +988,7 @@ fn expect_forecast_to_hold(seed: u64, now: Month) {
   }
 
   for at, row in endings {
-    [id, _, _, copies, ends_with, ..] = row.split('|').list() else panic("a row has these cells")
+    [id, _, _, copies, ends_with, _] = row.split('|').list() else panic("a row has six cells")
     expect "{history[known..].count(cells => cells[1] == id)}" == copies
 
     charged = history.filter(cells => cells[1] == id and cells[3] != "0")

@@ -310,6 +310,19 @@ fn Model.ending(self, reader: Reader) -> Month? {
   none
 }
 
+fn Model.notice_due(self, reader: Reader) -> Text? {
+  now = try Month.of(@last_mailing())
+  last = try @ending(reader)
+  has_renewed =
+    @bought.any(each => each.reader == reader and each.issues >= 1 and each.start > issue_day(now))
+  if @is_away(reader, now) or has_renewed { return none }
+
+  if [now + 1, now + 2, now + 3].has(last) { return "early" }
+  if last == now { return "final" }
+  if [now - 1, now - 2].has(last) { return "lapsed" }
+  none
+}
+
 pub fn Model.print_order(self) -> List<Text> {
   after = @at_year_end()
   endings = Reader.all.map(reader => @ending(reader))
@@ -330,6 +343,6 @@ pub fn Model.endings(self) -> List<Text> {
     id = reader.name
     copies = to_come.count(each => each.reader == reader)
     ends_with = if @ending(reader) is some(month) { "{month}" } else { "-" }
-    "{id}|Dr {id}|{@left(reader)}|{copies}|{ends_with}"
+    "{id}|Dr {id}|{@left(reader)}|{copies}|{ends_with}|{@notice_due(reader) else "-"}"
   })
 }

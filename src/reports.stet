@@ -5,6 +5,7 @@ import unicode
 import ./account { Delivery }
 import ./books { Books, Subscriber }
 import ./forecast { Forecast }
+import ./notices { Register }
 import ./rules
 
 // The first row has the headings.
@@ -110,17 +111,26 @@ pub fn print_order(books: Books, forecast: Forecast) -> Report {
   Report { rows }
 }
 
-// Has a row for each subscriber.
-pub fn endings(books: Books, forecast: Forecast) -> Report {
-  var rows: List<List<Text>> = [["subscriber", "name", "remaining", "copies", "ends_with"]]
+// Has a row for each subscriber, with any notice that `register` has after the latest mailing.
+pub fn endings(books: Books, forecast: Forecast, register: Register) -> Report {
+  var rows: List<List<Text>> = [
+    ["subscriber", "name", "remaining", "copies", "ends_with", "notice"],
+  ]
   for at, subscriber in books.subscribers {
     outlook = forecast.outlooks[at]
+    notice = if forecast.latest_mailing is some(date) {
+      register.given[at].after(date)
+    } else {
+      none
+    }
+
     rows.push([
       subscriber.id,
       subscriber.name,
       "{subscriber.account.remaining}",
       "{outlook.copies.size}",
       if outlook.ends_on is some(date) { books.calendar.name_on(date) } else { "-" },
+      notice?.kind.name else "-",
     ])
   }
 

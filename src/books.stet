@@ -1,5 +1,6 @@
 // The whole magazine's circulation records, and the rules for when an issue may be mailed.
 import time { Date }
+import unicode
 import ./account { Account }
 import ./calendar { Calendar }
 import ./rules
@@ -13,6 +14,13 @@ pub data SkippedIssue { date: Date }
 
 // A later issue has gone out, so this one can only go as a back issue.
 pub data PassedOver {}
+
+// Each subscriber's position, by the key of their id.
+pub fn Books.positions(self) -> Map<Text, Int> {
+  var positions = Map<Text, Int>()
+  for at, subscriber in @subscribers { positions[unicode.name_key(subscriber.id)] = at }
+  positions
+}
 
 pub fn Books.is_on_record(self, mailing: Date) -> Bool {
   claim result == rules.is_on_record(self, mailing)

@@ -18,6 +18,11 @@ pub fn read_records(folder: Path) -> Records {
   }
 }
 
+// There's no such file until the first notice has been recorded.
+pub fn read_notices(folder: Path) -> Sheet? {
+  read_sheet(folder, "notices.csv") catch io.Error { reason: :missing, .. } { return none }
+}
+
 fn read_sheet(folder: Path, name: Str) -> Sheet {
   Sheet { name, bytes: io.read("{folder}/{name}") }
 }

@@ -9,11 +9,7 @@ pub data ListedCopy is Csv { subscriber: Text, issue: Text }
 // The books, with each subscriber's position by the key of their id.
 pub type Checker { books: read Books, positions: Map<Text, Int> }
 
-pub fn Checker.new(books: Books) -> Checker {
-  var positions = Map<Text, Int>()
-  for at, subscriber in books.subscribers { positions[unicode.name_key(subscriber.id)] = at }
-  Checker { books, positions }
-}
+pub fn Checker.new(books: Books) -> Checker { Checker { books, positions: books.positions() } }
 
 // Returns the list's first copy that isn't on record. It fails if the list can't be read.
 pub fn Checker.first_lost_copy(self, list: Sheet) -> ListedCopy? {

@@ -8,8 +8,7 @@ import ./checks
 import ./folder
 import ./forecast { Forecast }
 import ./lists
-import ./notices { Register }
-import ./records { Records }
+import ./records { Records, read_register }
 import ./reports
 import ./rules
 import ./sheet { Mistake }
@@ -134,10 +133,12 @@ fn show_forecast(place: Path) -> Text {
 
   // As in `preview`, there's no lock, so the lists are looked for before the history is read.
   saved_reports = folder.report_names(place)
-  books = folder.read_records(place).read_books()
+  records = folder.read_records(place)
+  saved_notices = folder.read_notices(place)
+  books = records.read_books()
+  var register = read_register(saved_notices, books)
   check_lists(place, saved_reports, books)
   ahead = Forecast.new(books)
-  var register = Register.new(books)
   register.remind(books, ahead)
 
   [

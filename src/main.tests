@@ -912,6 +912,59 @@ test "an empty magazine's forecast has only its headings" with scenarios {
   })
 }
 
+const notice_headings = "mailing,subscriber,notice,ends_with,bought"
+
+test "a notice on record is repeated only for someone who has bought more" with scenarios {
+  scenarios.run(main, autostart: false, () => {
+    write_magazine(
+      first_months + ["jul,2026-07-01,1"],
+      neighbors(["Ann", "Bo", "Cy", "Di", "Ed"]),
+      [
+        "s1,ann,2026-01-01,4",
+        "s2,bo,2026-01-01,4",
+        "s3,cy,2026-01-01,4",
+        "s4,di,2026-01-01,7",
+        "s5,ed,2026-01-01,2",
+        "s6,bo,2026-02-10,2",
+        "s7,ed,2026-04-01,0",
+      ],
+      mailings: mailed_to("jan", "ann bo cy di ed")
+        + mailed_to("feb", "ann bo cy di ed")
+        + mailed_to("mar", "ann bo cy di"),
+    )
+    write_rows("notices.csv", notice_headings, [
+      "feb,ann,early,apr,4", "feb,bo,early,apr,4", "feb,cy,early,may,5", "feb,ed,final,feb,2",
+    ])
+    expect run_command("forecast mag") == CommandResult {
+      stdout: """
+        issue  date        current  back  ending
+        apr    2026-04-01  4        0     2
+        may    2026-05-01  2        0     0
+        jun    2026-06-01  2        0     1
+        jul    2026-07-01  1        0     1
+
+        subscriber  name  remaining  copies  ends_with  notice
+        ann         Ann   1          1       apr        -
+        bo          Bo    3          3       jun        early
+        cy          Cy    1          1       apr        -
+        di          Di    4          4       jul        -
+        ed          Ed    0          0       feb        lapsed
+
+        """,
+    }
+  })
+}
+
+test "a mistake in notices.csv stops a forecast, but not a preview or a send" with scenarios {
+  with_example(() => {
+    write_file("mag/notices.csv", "")
+    expect run_command("forecast mag")
+      == refusal(`notices.csv, line 1: there's no column "mailing"`)
+    expect run_command("preview mag 44/45").exit_code == 0
+    expect run_command("send mag 44/45").exit_code == 0
+  })
+}
+
 test "a forecast that a send overtakes doesn't take the new list for a lost mailing"
     with scenarios {
   with_example(() => check_concurrent("forecast mag", "send mag 44/45"))

@@ -1,10 +1,11 @@
-// The formats of the five files, and the checks that they agree with each other.
+// The formats of the files, and the checks that they agree with each other.
 import csv { Csv }
 import time { Date }
 import unicode
 import ./account { Account, Charge, Count, Delivery, Issue, IssueSize, Subscription, Suspension }
 import ./books { Books, Subscriber }
 import ./calendar { Calendar }
+import ./notices { Kind, Notice, Register }
 import ./sheet { BadRow, Sheet }
 
 pub data Records {
@@ -24,6 +25,16 @@ data SuspensionRow is Csv { subscriber: Filled, first_day: Date, last_day: Date?
 
 data MailingRow { mailing: Text?, subscriber: Filled, issue: Filled, charged: Charge }
 MailingRow is Csv { is_saved = true }
+
+data NoticeRow {
+  mailing: Filled,
+  subscriber: Filled,
+  notice: Filled,
+  ends_with: Text,
+  bought: Count,
+}
+
+NoticeRow is Csv
 
 // The books as far as they've been read, and the ids that later rows refer to or mustn't repeat.
 type Loader {
@@ -89,6 +100,26 @@ pub fn Records.with_new_rows(self, text: Str) -> Records {
   Records { ..self, mailings: Sheet { ..@mailings, bytes: concat([@mailings.bytes, text]) } }
 }
 
+// Takes notices.csv, or none if it's missing.
+pub fn read_register(saved: Sheet?, books: Books) -> Register {
+  var register = Register.new(books)
+  file = saved else return register
+  positions = books.positions()
+  file.each_row<NoticeRow>(row => {
+    mailing = issue_named(books.calendar, row.mailing).date
+    at = positions.get(unicode.name_key(row.subscriber))
+      else fail unknown_subscriber(row.subscriber)
+    kind = Kind.from_name(unicode.name_key(row.notice))
+      else fail bad_row("notice: must be early, final or lapsed")
+    notice = Notice { mailing, kind, ends_with: row.ends_with, bought: row.bought }
+    register.given[at].record(notice) catch _ {
+      fail bad_row("subscriber {row.subscriber} already has a notice after issue {row.mailing}")
+    }
+  })
+
+  register
+}
+
 fn Loader.add_issue(edit self, row: IssueRow) {
   @calendar.add(row.issue, Issue { date: row.date, counts_as: row.counts_as }) catch clash {
     fail bad_row(match clash {
@@ -132,8 +163,8 @@ fn Loader.add_suspension(edit self, row: SuspensionRow) {
 }
 
 fn Loader.add_delivery(edit self, row: MailingRow) {
-  issue = @issue_named(row.issue)
-  mailing: Date? = if row.mailing is some(name) { @issue_named(name).date } else { none }
+  issue = issue_named(@calendar, row.issue)
+  mailing: Date? = if row.mailing is some(name) { issue_named(@calendar, name).date } else { none }
   if mailing is some(date) and date < issue.date {
     fail bad_row("issue {row.issue} is later than the mailing that it went out with")
   }
@@ -145,8 +176,8 @@ fn Loader.add_delivery(edit self, row: MailingRow) {
   }
 }
 
-fn Loader.issue_named(self, name: Str) -> Issue {
-  @calendar.find(name) else fail bad_row("there's no issue {name} in the calendar")
+fn issue_named(calendar: Calendar, name: Str) -> Issue {
+  calendar.find(name) else fail bad_row("there's no issue {name} in the calendar")
 }
 
 fn bad_row(message: Str) -> BadRow { BadRow { message } }

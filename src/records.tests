@@ -84,3 +84,29 @@ test "a mailing is written as a row for each copy, whatever is in an id" {
   expect records.text_for_mailing(books, mailing).lines()
     == ["2/3,ann,2/3,1", `2/3,"=b,""o""",1,1`, `2/3,"=b,""o""",2/3,2`]
 }
+
+// Reads these rows of notices.csv, below one that's valid.
+fn register_with(rows: Str) -> Register {
+  saved = sheet_of("n", "mailing,subscriber,notice,ends_with,bought\n1,ann,early,2/3,2\n{rows}")
+  read_register(saved, records_with().read_books())
+}
+
+test "a notice is found however it's spelled, and its ending is any text" {
+  ends_with = each("no such issue", "")
+  notice = register_with(" 2/3 ,ANN, Final ,{ends_with},0").given[0].notices[1]
+  expect ("{notice.mailing}", notice.kind, notice.bought) == ("2027-02-01", :final, 0)
+  expect notice.ends_with == ends_with
+}
+
+test "mistakes in past notices" {
+  (row, problem) = each(
+    ("9,ann,final,2/3,2", "there's no issue 9 in the calendar"),
+    (",ann,final,2/3,2", "mailing: can't be blank"),
+    ("2/3,bo,final,2/3,2", "there's no subscriber bo"),
+    ("2/3,ann,last,2/3,2", "notice: must be early, final or lapsed"),
+    ("2/3,ann,final,2/3,-1", "bought: can't be negative"),
+    ("2/3,ann,final,2/3,two", "bought: must be a whole number"),
+    ("1,Ann,final,1,3", "subscriber Ann already has a notice after issue 1"),
+  )
+  expect register_with(row) fails sheet.Mistake { message } and message == "n, line 3: {problem}"
+}

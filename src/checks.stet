@@ -3,6 +3,8 @@ import printf
 import unicode
 import ./account { Issue }
 import ./books { Books }
+import ./forecast { Forecast }
+import ./notices { early_issues }
 
 // Returns the text that ends a command's output, which is empty if there's nothing to check.
 // `books` are as the run left them.
@@ -14,6 +16,12 @@ pub fn after_run(books: Books, issue: Issue, is_rerun: Bool) -> Text {
   // An id may hold a line break.
   lines = notices.map(notice => "Check: {printf.replace_control_chars(notice)}\n")
   "\n{lines.join("")}"
+}
+
+// As `after_run`, for `remind`.
+pub fn after_reminding(forecast: Forecast) -> Text {
+  if forecast.issues.size >= early_issues { return "" }
+  "\nCheck: add issues to the calendar, or early notices will be late.\n"
 }
 
 // After a first run, only a renewal that starts later can have kept the issue from these people.

@@ -1,10 +1,10 @@
 // The magazine's folder. No other module touches a file.
 import file_changes { Snapshot }
 import io
-import ./records { Records }
+import ./records { Records, with_new_notices }
 import ./sheet { Sheet }
 
-// Keeps other runs from sending until the result is dropped.
+// Keeps other runs from sending or reminding until the result is dropped.
 pub fn lock(folder: Path) -> io.Lock { io.lock("{folder}/") }
 
 // Every file has to be there. A missing history that counted as empty would send everything again.
@@ -45,6 +45,17 @@ pub fn add_to_history(folder: Path, mailings: Sheet, text: Str) {
     io.sync_parent(path)
   } else {
     Snapshot { bytes: mailings.bytes }.replace_if_unchanged(path, mailings.bytes + text.bytes)
+  }
+}
+
+// As `add_to_history`, for notices.csv. It creates the file if `saved` says that there was none.
+pub fn add_to_notices(folder: Path, saved: Sheet?, text: Str) {
+  path: Path = "{folder}/notices.csv"
+  if text.is_empty() {
+    io.sync_parent(path)
+  } else {
+    bytes = with_new_notices(saved, text).bytes
+    Snapshot { bytes: saved?.bytes }.replace_if_unchanged(path, bytes)
   }
 }
 

@@ -8,7 +8,8 @@ import ./checks
 import ./folder
 import ./forecast { Forecast }
 import ./lists
-import ./records { Records, read_register }
+import ./notices { Register }
+import ./records { Records, read_register, text_for_notices }
 import ./reports
 import ./rules
 import ./sheet { Mistake }
@@ -19,15 +20,27 @@ type Command =
   | preview(folder: cli.File, issue: Text)  // show what would be sent, and change nothing
   | send(folder: cli.File, issue: Text)  // record the mailing, and write its list in FOLDER/out
   | forecast(folder: cli.File)  // show the mailings to come, and when each subscriber ends
+  | remind(folder: cli.File)  // record the renewal notices that are due, and write their list
 
 Command is cli.Cli
 
-// A list is written only after its mailing is on record, so a crash can't leave one that isn't.
-claim before folder.save_report(_, _, _) { folder.add_to_history returned _ }
-claim never uses files except [files.read, folder.lock, folder.add_to_history, folder.save_report]
-claim never uses folder.save_report except [save_reports]
+// A list is written only after what it lists is on record, so a crash can't leave one that isn't.
+claim before save_reports(_, _, _) { folder.add_to_history returned _ }
+claim before save_notice_list(_, _, _, _) { folder.add_to_notices returned _ }
+
+claim never uses files except [
+  files.read,
+  folder.lock,
+  folder.add_to_history,
+  folder.add_to_notices,
+  folder.save_report,
+]
+
+claim never uses folder.save_report except [save_reports, save_notice_list]
 claim never uses folder.add_to_history except [send]
 claim never uses save_reports except [send]
+claim never uses folder.add_to_notices except [remind]
+claim never uses save_notice_list except [remind]
 
 fn main() -> u8 {
   command = cli.read<Command>("mailing") catch e { return cli.report(e) }
@@ -46,6 +59,7 @@ fn run(command: Command) {
     :preview(place, issue) => preview(place.path(), issue)
     :send(place, issue) => send(place.path(), issue)
     :forecast(place) => show_forecast(place.path())
+    :remind(place) => remind(place.path())
   })
 }
 
@@ -145,6 +159,48 @@ fn show_forecast(place: Path) -> Text {
     reports.print_order(books, ahead).for_screen(),
     reports.endings(books, ahead, register).for_screen(),
   ].join("\n")
+}
+
+fn remind(place: Path) -> Text {
+  _lock = folder.lock(place)
+  records = folder.read_records(place)
+  saved_notices = folder.read_notices(place)
+  books = records.read_books()
+  var register = read_register(saved_notices, books)
+  check_lists(place, folder.report_names(place), books)
+  ahead = Forecast.new(books)
+  mailing = ahead.latest_mailing
+    else fail Mistake { message: "there's no mailing in mailings.csv yet: send an issue first" }
+  is_rerun = register.is_on_record(mailing)
+  register.remind(books, ahead)
+
+  check_line = checks.after_reminding(ahead)
+  if not register.is_on_record(mailing) {
+    return "No notices are due {reports.after_issue(books, mailing)}.\n{check_line}"
+  }
+
+  new_rows = if is_rerun { "" } else { text_for_notices(saved_notices, books, register, mailing) }
+  folder.add_to_notices(place, saved_notices, new_rows)
+
+  written = save_notice_list(place, books, register, mailing) catch e {
+    Log.line("mailing: the notices are on record, so run this command again to get their list")
+    fail e
+  }
+
+  summary = reports.notice_summary(books, register, mailing)
+  outcome = if is_rerun {
+    "Already recorded {summary}. Post them only once."
+  } else {
+    "Recorded {summary}."
+  }
+
+  "{outcome}\nWrote {written}.\n{check_line}"
+}
+
+// Returns the name of the file.
+fn save_notice_list(place: Path, books: Books, register: Register, mailing: Date) -> Text {
+  list = reports.notice_list(books, register, mailing).for_spreadsheet()
+  folder.save_report(place, "notices-{mailing}.csv", list)
 }
 
 // A list is named by its date, since an issue's name, such as 44/45, may not suit a file.

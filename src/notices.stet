@@ -7,6 +7,10 @@ import ./forecast { Forecast }
 
 pub type Kind = early | final | lapsed
 
+// How many issues after the latest mailing bring an early notice, and how many before a lapsed one.
+pub const early_issues = 3
+const lapsed_issues = 2
+
 // `ends_with` is that issue's name at the time, and `bought` is the subscriber's total then.
 pub data Notice { mailing: Date, kind: Kind, ends_with: Text, bought: Count }
 
@@ -32,11 +36,11 @@ pub fn Given.record(edit self, notice: Notice) {
 }
 
 // Takes the number of issues from the latest mailing to someone's last, and returns their notice.
-table kind_at(issues_ahead: Int) -> Kind? {
-  1..=3   => :early
-  0       => :final
-  -2..=-1 => :lapsed
-  else    => none
+fn kind_at(issues_ahead: Int) -> Kind? {
+  if 1 <= issues_ahead <= early_issues { return :early }
+  if issues_ahead == 0 { return :final }
+  if -lapsed_issues <= issues_ahead <= -1 { return :lapsed }
+  none
 }
 
 fn issues_out_by(calendar: [Issue], date: Date) -> Int {

@@ -34,7 +34,7 @@ data NoticeRow {
   bought: Count,
 }
 
-NoticeRow is Csv
+NoticeRow is Csv { is_saved = true }
 
 // The books as far as they've been read, and the ids that later rows refer to or mustn't repeat.
 type Loader {
@@ -118,6 +118,37 @@ pub fn read_register(saved: Sheet?, books: Books) -> Register {
   })
 
   register
+}
+
+// Returns the text to add to notices.csv, once the register that was read from it has been given
+// this mailing's notices. As with a mailing, it's read back first.
+pub fn text_for_notices(saved: Sheet?, books: Books, register: Register, mailing: Date) -> Text {
+  var rows = List<NoticeRow>()
+  for at, subscriber in books.subscribers {
+    notice = register.given[at].after(mailing) else continue
+    rows.push(NoticeRow {
+      mailing: books.calendar.name_on(mailing),
+      subscriber: subscriber.id,
+      notice: notice.kind.name,
+      ends_with: notice.ends_with,
+      bought: notice.bought,
+    })
+  }
+
+  headings = if saved is none { "{csv.column_names<NoticeRow>().join(",")}\n" } else { "" }
+  text = headings + with_new_notices(saved, headings).text_to_append<NoticeRow>(rows)
+  read_back = read_register(with_new_notices(saved, text), books) catch _ {
+    panic("the new notices can't be read back")
+  }
+
+  if read_back != register { panic("the new notices don't read back as they were made") }
+  text
+}
+
+// notices.csv as the next run will find it, once `text` has been added.
+pub fn with_new_notices(saved: Sheet?, text: Str) -> Sheet {
+  file = saved else return Sheet { name: "notices.csv", bytes: text.bytes }
+  Sheet { ..file, bytes: concat([file.bytes, text]) }
 }
 
 fn Loader.add_issue(edit self, row: IssueRow) {

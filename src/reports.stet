@@ -1,11 +1,13 @@
-// The mailing list, the entitlements and the forecast, for the screen or for a spreadsheet.
+// The mailing list, the entitlements, the forecast and the notices, for the screen or for a
+// spreadsheet.
 import csv
+import printf
 import time { Date }
 import unicode
 import ./account { Delivery }
 import ./books { Books, Subscriber }
 import ./forecast { Forecast }
-import ./notices { Register }
+import ./notices { Kind, Register }
 import ./rules
 
 // The first row has the headings.
@@ -135,6 +137,35 @@ pub fn endings(books: Books, forecast: Forecast, register: Register) -> Report {
   }
 
   Report { rows }
+}
+
+// Has a row for each notice that's on record after this mailing.
+pub fn notice_list(books: Books, register: Register, mailing: Date) -> Report {
+  var rows: List<List<Text>> = [["subscriber", "name", "address", "notice", "ends_with"]]
+  for at, subscriber in books.subscribers {
+    notice = register.given[at].after(mailing) else continue
+    rows.push([
+      subscriber.id,
+      subscriber.name,
+      subscriber.address,
+      notice.kind.name,
+      notice.ends_with,
+    ])
+  }
+
+  Report { rows }
+}
+
+// Such as "after issue may".
+pub fn after_issue(books: Books, mailing: Date) -> Text {
+  "after issue {printf.replace_control_chars(books.calendar.name_on(mailing))}"
+}
+
+// Such as "4 notices after issue may: 2 early, 1 final, 1 lapsed".
+pub fn notice_summary(books: Books, register: Register, mailing: Date) -> Text {
+  kinds = register.given.filter_map(given => given.after(mailing)?.kind)
+  counts = Kind.all.map(kind => "{kinds.count(each => each == kind).with_commas()} {kind.name}")
+  "{kinds.size.with_noun("notice")} {after_issue(books, mailing)}: {counts.join(", ")}"
 }
 
 // Such as "5 copies (2 back issues) to 3 subscribers".

@@ -1157,3 +1157,99 @@ test "new notices follow the file's own columns and line endings" with scenarios
     expect text_of("notices.csv") == "{typed}\r\n1,,ann,final,2,2\r\n"
   })
 }
+
+test "if the notices can't be listed, the manager is told that they're on record" with scenarios {
+  with_ten_after_may(() => {
+    write_file("mag/out", "a file in the folder's way")
+    result = run_command("remind mag")
+    expect result.exit_code == 3
+    expect result.stderr.contains("the notices are on record, so run this command again")
+    expect text_of("notices.csv").contains("may,ann,early,summer,7")
+  })
+}
+
+test "whatever fails, notices are recorded whole or not at all, and a rerun finishes them"
+    with scenarios {
+  has_file = each(false, true)
+  with_example(() => {
+    if has_file {
+      write_rows("notices.csv", notice_headings, ["41,dev,early,44/45,3"])
+    }
+
+    expect run_command("forecast mag").stdout.contains("early")
+
+    // A forecast is the same before and after, so the test goes by the files once a rerun has
+    // finished. The test below looks at them before that.
+    check_all_or_nothing("remind mag", reads: ["forecast mag"])
+  })
+}
+
+test "whatever fails, no notice is listed unless it's on record" with scenarios {
+  with_ten_after_may(() => {
+    history = text_of("mailings.csv")
+    simulate(() => _ = run_command("remind mag"))
+
+    saved = read_file("mag/notices.csv")
+    expect saved is none or saved?.lines().size == 5
+    expect saved is not none or read_file("mag/out/{may_notices}") is none
+    expect text_of("mailings.csv") == history
+  })
+}
+
+test "a remind and another command at once act as if one ran after the other" with scenarios {
+  (first, second) = each(
+    ("remind mag", "remind mag"),
+    ("remind mag", "send mag jun"),
+    ("send mag jun", "remind mag"),
+    ("remind mag", "forecast mag"),
+    ("forecast mag", "remind mag"),
+  )
+  with_ten_after_may(() => check_concurrent(first, second))
+}
+
+test "forecast and remind refuse mistakes and lost mailings as a preview does" with scenarios {
+  command = each("forecast mag", "remind mag")
+  is_mailing_lost = each(true, false)
+  with_example(() => {
+    _ = run_command("send mag 44/45")
+    if is_mailing_lost {
+      delete_mailing("44/45")
+    } else {
+      add_line("suspensions.csv", "eve,2027-01-01,")
+    }
+
+    refused = run_command("preview mag 46")
+    expect refused.exit_code == 1
+    expect run_command(command) == refused
+    expect read_file("mag/notices.csv") is none
+  })
+}
+
+test "awkward text reaches the notices as it was typed, and they still read back" with scenarios {
+  piece = each(awkward)
+  text = each("{piece}x", "x{piece}x", "x{piece}")
+  scenarios.run(main, autostart: false, () => expect_text_survives_a_notice(text))
+}
+
+test "any text reaches the notices as it was typed, and they still read back" (text: Text)
+    with scenarios {
+  scenarios.run(main, autostart: false, () => expect_text_survives_a_notice("{text}x"))
+}
+
+// Uses `text` as a subscriber's id, name and address, and as the name of their last issue.
+fn expect_text_survives_a_notice(text: Str) {
+  cell = "\"{text.replace("\"", "\"\"")}\""
+  write_magazine(
+    ["{cell},2026-01-01,1"],
+    ["{cell},{cell},{cell}"],
+    ["S,{cell},2026-01-01,1"],
+    mailings: ["{cell},{cell},{cell},1"],
+  )
+
+  typed: Text = text.trim_chars(ascii_set(" \t"))
+  for outcome in ["Recorded", "Already recorded"] {
+    printed = run_command("remind mag").stdout
+    expect printed.starts_with("{outcome} 1 notice ") and printed.lines().size == 4
+    expect cells_of("notices-2026-01-01.csv") == [[typed, typed, typed, "final", typed]]
+  }
+}

@@ -970,16 +970,17 @@ test "a forecast that a send overtakes doesn't take the new list for a lost mail
   with_example(() => check_concurrent("forecast mag", "send mag 44/45"))
 }
 
-test "forty busy years' forecasts match the model" with scenarios {
+test "forty busy years' forecasts and notices match the model" with scenarios {
   seed = each(0..40)
   scenarios.run(main, autostart: false, () => play_year_ahead(model.busy_year(u64(seed))))
 }
 
-test "any busy year's forecasts match the model" (seed: u64) with scenarios {
+test "any busy year's forecasts and notices match the model" (seed: u64) with scenarios {
   scenarios.run(main, autostart: false, () => play_year_ahead(model.busy_year(seed)))
 }
 
-// The model makes each month's mailing itself, and a forecast stands in for each step's command.
+// The model makes each month's mailing itself, and the steps remind and forecast in place of
+// sending and previewing. So some mailings are reminded twice, with edits between, and some never.
 fn play_year_ahead(steps: [(Month, Step)]) {
   var magazine = Model.new()
   for now in 1..=12 {
@@ -987,12 +988,14 @@ fn play_year_ahead(steps: [(Month, Step)]) {
       if month != now { continue }
       match step {
         :change(change) => magazine.apply(change)
-        :send(_) | :preview(_) => expect_forecast(magazine)
+        :send(_) => expect_remind(edit magazine)
+        :preview(_) => expect_forecast(magazine)
       }
     }
 
     for month in 1..=now { magazine.mail(month) }
     expect_forecast(magazine)
+    if now % 3 != 0 { expect_remind(edit magazine) }
   }
 }
 
@@ -1003,6 +1006,26 @@ fn write_files_of(magazine: Model) {
 fn expect_forecast(magazine: Model) {
   write_files_of(magazine)
   expect forecast_tables() == (magazine.print_order(), magazine.endings())
+  expect read_file("mag/notices.csv") == magazine.notice_file()
+  expect text_of("mailings.csv") == magazine.history()
+}
+
+fn expect_remind(edit magazine: Model) {
+  write_files_of(magazine)
+  result = run_command("remind mag")
+  if Month.of(magazine.last_mailing()) is some(now) {
+    expect result == CommandResult { stdout: "{magazine.remind().join("\n")}\n" }
+    list = "notices-{model.date_of(model.issue_day(now))}.csv"
+    if magazine.notice_list().is_empty() {
+      expect read_file("mag/out/{list}") is none
+    } else {
+      expect rows_of(list) == magazine.notice_list()
+    }
+  } else {
+    expect result.exit_code == 1 and result.stderr.contains("no mailing")
+  }
+
+  expect read_file("mag/notices.csv") == magazine.notice_file()
   expect text_of("mailings.csv") == magazine.history()
 }
 

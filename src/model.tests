@@ -56,12 +56,14 @@ fn draw_step(edit rng: random.Rng, now: Month) -> Step {
 type Bought { reader: Reader, start: Day, issues: Int }
 type Away { reader: Reader, first: Day, last: Day? }
 type Sent { reader: Reader, month: Month, mailing: Month?, charged: Int }
+type Noticed { mailing: Int, reader: Reader, kind: Text, ends_with: Month, bought: Int }
 
 pub type Model {
   bought: List<Bought> = [],
   away: List<Away> = [],
   sent: List<Sent> = [],
   moves: List<Reader> = [],
+  noticed: List<Noticed> = [],
 }
 
 pub fn Model.new() -> Model { Model {} }
@@ -310,17 +312,74 @@ fn Model.ending(self, reader: Reader) -> Month? {
   none
 }
 
-fn Model.notice_due(self, reader: Reader) -> Text? {
+fn Model.notice_due(self, reader: Reader) -> Noticed? {
   now = try Month.of(@last_mailing())
   last = try @ending(reader)
   has_renewed =
     @bought.any(each => each.reader == reader and each.issues >= 1 and each.start > issue_day(now))
   if @is_away(reader, now) or has_renewed { return none }
 
-  if [now + 1, now + 2, now + 3].has(last) { return "early" }
-  if last == now { return "final" }
-  if [now - 1, now - 2].has(last) { return "lapsed" }
-  none
+  kind = match last - now {
+    1 | 2 | 3 => "early"
+    0 => "final"
+    -1 | -2 => "lapsed"
+    else => return none
+  }
+
+  bought = @total_bought(reader)
+  for each in @noticed {
+    if each.reader == reader and each.kind == kind and each.bought >= bought { return none }
+  }
+
+  Noticed { mailing: now, reader, kind, ends_with: last, bought }
+}
+
+fn Model.latest_notices(self) -> List<Noticed> {
+  @noticed.filter(each => each.mailing == @last_mailing())
+}
+
+// Returns the lines that are printed. There has to have been a mailing.
+pub fn Model.remind(edit self) -> List<Text> {
+  now = @last_mailing()
+  is_rerun = not @latest_notices().is_empty()
+  if not is_rerun {
+    @noticed += Reader.all.filter_map(reader => @notice_due(reader))
+  }
+
+  listed = @latest_notices()
+  counts =
+    ["early", "final", "lapsed"].map(kind => "{listed.count(each => each.kind == kind)} {kind}")
+  summary = "{listed.size.with_noun("notice")} after issue {now}: {counts.join(", ")}."
+  wrote = "Wrote out/notices-{date_of(issue_day(now))}.csv."
+  var lines: List<Text> = if is_rerun {
+    ["Already recorded {summary} Post them only once.", wrote]
+  } else if listed.is_empty() {
+    ["No notices are due after issue {now}."]
+  } else {
+    ["Recorded {summary}", wrote]
+  }
+
+  if now >= 10 {
+    lines += ["", "Check: add issues to the calendar, or early notices will be late."]
+  }
+
+  lines
+}
+
+// What notices.csv holds, or none if it's missing.
+pub fn Model.notice_file(self) -> Text? {
+  if @noticed.is_empty() { return none }
+  rows = @noticed.map(
+    each => "{each.mailing},{each.reader.name},{each.kind},{each.ends_with},{each.bought}\n"
+  )
+  "mailing,subscriber,notice,ends_with,bought\n{rows.join("")}"
+}
+
+pub fn Model.notice_list(self) -> List<Text> {
+  @latest_notices().map(each => {
+    id = each.reader.name
+    "{id}|Dr {id}|{@address(each.reader)}|{each.kind}|{each.ends_with}"
+  })
 }
 
 pub fn Model.print_order(self) -> List<Text> {
@@ -339,10 +398,13 @@ pub fn Model.print_order(self) -> List<Text> {
 
 pub fn Model.endings(self) -> List<Text> {
   to_come = copy @at_year_end().sent[@sent.size..]
+  var reminded = copy self
+  if @last_mailing() > 0 { _ = reminded.remind() }
   Reader.all.map(reader => {
     id = reader.name
     copies = to_come.count(each => each.reader == reader)
     ends_with = if @ending(reader) is some(month) { "{month}" } else { "-" }
-    "{id}|Dr {id}|{@left(reader)}|{copies}|{ends_with}|{@notice_due(reader) else "-"}"
+    notice = reminded.latest_notices().first_where(each => each.reader == reader)?.kind else "-"
+    "{id}|Dr {id}|{@left(reader)}|{copies}|{ends_with}|{notice}"
   })
 }

@@ -126,6 +126,8 @@ pub fn text_for_notices(saved: Sheet?, books: Books, register: Register, mailing
   var rows = List<NoticeRow>()
   for at, subscriber in books.subscribers {
     notice = register.given[at].after(mailing) else continue
+
+    // allow(slow-guard): it only scans three short names
     rows.push(NoticeRow {
       mailing: books.calendar.name_on(mailing),
       subscriber: subscriber.id,

@@ -95,19 +95,27 @@ pub fn entitlements(books: Books) -> Report {
 
 // Has a row for each issue to come.
 pub fn print_order(books: Books, forecast: Forecast) -> Report {
+  var current = Map<Date?, Int>(), back = Map<Date?, Int>()
+  for outlook in forecast.outlooks {
+    for each in outlook.copies {
+      if each.mailing == each.issue.date {
+        current.increment(each.mailing)
+      } else {
+        back.increment(each.mailing)
+      }
+    }
+  }
+
   var rows: List<List<Text>> = [["issue", "date", "current", "back", "ending"]]
   for issue in forecast.issues {
     date = issue.date
-    current = forecast.outlooks.sum(outlook => {
-      outlook.copies.count(each => each.mailing == date and each.issue.date == date)
-    })
-
-    back = forecast.outlooks.sum(outlook => {
-      outlook.copies.count(each => each.mailing == date and each.issue.date != date)
-    })
-
-    ending = forecast.outlooks.count(outlook => outlook.ends_on == date)
-    rows.push([books.calendar.name_on(date), "{date}", "{current}", "{back}", "{ending}"])
+    rows.push([
+      books.calendar.name_on(date),
+      "{date}",
+      "{current.get(date) else 0}",
+      "{back.get(date) else 0}",
+      "{forecast.outlooks.count(outlook => outlook.ends_on == date)}",
+    ])
   }
 
   Report { rows }

@@ -240,22 +240,60 @@ pub fn Account.mail(edit self, calendar: [Issue], mailing: Date) {
   proof rules.nothing_owed_means_nothing_withheld(self, calendar, mailing)
 }
 
-// Makes the mailing of each issue in turn, from `calendar[first]` to the last.
-pub fn Account.mail_each(edit self, calendar: [Issue], first: Size) {
+// Makes the mailing of each issue in turn, from `calendar[first]` to the last, just as `send`
+// would. It's only here for `mail_each` to be proved against, since it would take minutes for a
+// weekly.
+fn Account.plain_mail_each(edit self, calendar: [Issue], first: Size) {
   proved require in_order_of_date(calendar) and first <= calendar.size
 
-  // A mailing leaves nothing owed, so the next one only has to look at the issues since. Without
-  // that, forecasting a weekly would take minutes.
+  for at in first..calendar.size { @mail(calendar, calendar[at].date) }
+}
+
+// A mailing leaves nothing owed, so the next one only has to look at the issues since.
+pub fn Account.mail_each(edit self, calendar: [Issue], first: Size) {
+  proved require in_order_of_date(calendar) and first <= calendar.size
+  claim same as Account.plain_mail_each
+
   var settled: Size = 0
   for at in first..calendar.size {
+    invariant identical(self, Account.plain_mail_each.after(at - first).self)
+    invariant settled <= at
+    invariant every i in 0..settled { not rules.is_owed(self, calendar[i].date) }
+
     mailing = calendar[at].date
-    @mail(calendar[settled..at + 1], mailing)
-    if not @is_suspended_on(mailing) { settled = at + 1 }
+    is_away = @is_suspended_on(mailing)
+    @mail_since(calendar, mailing, settled)
+    if not is_away {
+      prove rules.leaves_nothing_owed(self, calendar, mailing)
+      prove not rules.is_away(self, mailing)
+      settled = at + 1
+    }
+  }
+}
+
+// As `mail`, for an account that's owed none of the first `settled` issues.
+fn Account.mail_since(edit self, calendar: [Issue], mailing: Date, settled: Size) {
+  proved require in_order_of_date(calendar) and settled <= calendar.size
+  proved require every i in 0..settled { not rules.is_owed(self, calendar[i].date) }
+  claim same as Account.mail
+  claim if (old self).is_suspended_on(mailing) { identical(self, old self) }
+
+  if @is_suspended_on(mailing) { return }
+  for at, issue in calendar {
+    invariant identical(self, Account.mail.after(at).self)
+    invariant if at <= settled { identical(self, old self) }
+
+    if at >= settled and issue.date <= mailing and @is_due(issue) { @send_copy(issue, mailing) }
   }
 }
 
 // When the last charged copy counts as sent. It's none if there are issues left, or no such copy.
 pub fn Account.ends_on(self) -> Date? {
+  claim match result {
+    some(date) => rules.ends_on(self, date)
+    none => @remaining > 0 or every delivery in @received { delivery.charged == 0 }
+  }
+
   if @remaining > 0 { return none }
   @received.filter(delivery => delivery.charged > 0).map(delivery => delivery.sent_on()).max()
 }

@@ -31,6 +31,9 @@ pub fn Books.is_on_record(self, mailing: Date) -> Bool {
 }
 
 pub fn Books.latest_mailing(self) -> Date? {
+  claim if result is some(date) { rules.is_on_record(self, date) }
+  claim rules.has_no_mailing_after(self, result)
+
   var latest: Date? = none
   for subscriber in @subscribers {
     for delivery in subscriber.account.received {

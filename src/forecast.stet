@@ -10,6 +10,11 @@ pub data Outlook { copies: List<Delivery>, ends_on: Date? }
 pub data Forecast { latest_mailing: Date?, issues: List<Issue>, outlooks: List<Outlook> }
 
 pub fn Forecast.new(books: Books) -> Forecast {
+  claim result.latest_mailing == books.latest_mailing()
+  claim every issue in books.calendar.issues {
+    result.issues.has(issue) == not (result.latest_mailing is some(latest) and issue.date <= latest)
+  }
+
   calendar = books.calendar.issues
   latest_mailing = books.latest_mailing()
   first = if latest_mailing is some(latest) {

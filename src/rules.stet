@@ -220,6 +220,26 @@ pub spec fn is_first_skipped(books: Books, mailing: Date, date: Date) -> Bool {
     and not skips_an_issue(books, date)
 }
 
+// Nobody was sent a copy with a mailing after this date, or with any mailing if it's none.
+pub spec fn has_no_mailing_after(books: Books, latest: Date?) -> Bool {
+  every subscriber in books.subscribers {
+    every delivery in subscriber.account.received {
+      if delivery.mailing is some(date) { latest is some(last) and date <= last }
+    }
+  }
+}
+
+// I have nothing left, and the last copy that I was charged for counts as sent on this date.
+pub spec fn ends_on(account: Account, date: Date) -> Bool {
+  account.remaining == 0
+    and (any each in account.received {
+      each.charged > 0 and (each.mailing else each.issue.date) == date
+    })
+    and every each in account.received {
+      each.charged == 0 or (each.mailing else each.issue.date) <= date
+    }
+}
+
 pub proof fn nothing_owed_means_nothing_withheld(after: Account, calendar: [Issue], mailing: Date) {
   require leaves_nothing_owed(after, calendar, mailing)
   claim withholds_nothing_paid_for(after, calendar, mailing)

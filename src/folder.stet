@@ -50,6 +50,17 @@ pub fn add_to_history(folder: Path, mailings: Sheet, text: Str) {
 
 // As `add_to_history`, for notices.csv. It creates the file if `saved` says that there was none.
 pub fn add_to_notices(folder: Path, saved: Sheet?, text: Str) {
+  claim before Snapshot.replace_if_unchanged(seen, _, bytes) {
+    match saved {
+      some(file) => seen.bytes == file.bytes and bytes == file.bytes + text.bytes
+      none => seen.bytes is none and bytes == text.bytes
+    }
+  }
+
+  claim if succeeds and not text.is_empty() { Snapshot.replace_if_unchanged returned _ }
+  claim if succeeds and text.is_empty() { io.sync_parent returned _ }
+  claim never uses files except [Snapshot.replace_if_unchanged, io.sync_parent]
+
   path: Path = "{folder}/notices.csv"
   if text.is_empty() {
     io.sync_parent(path)

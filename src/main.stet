@@ -9,7 +9,7 @@ import ./folder
 import ./forecast { Forecast }
 import ./lists
 import ./notices { Register }
-import ./records { Records, read_register, text_for_notices }
+import ./records { Records, read_register, text_for_notices, with_new_notices }
 import ./reports
 import ./rules
 import ./sheet { Mistake }
@@ -41,6 +41,7 @@ claim never uses folder.add_to_history except [send]
 claim never uses save_reports except [send]
 claim never uses folder.add_to_notices except [remind]
 claim never uses save_notice_list except [remind]
+claim never uses folder.read_notices except [show_forecast, remind]
 
 fn main() -> u8 {
   command = cli.read<Command>("mailing") catch e { return cli.report(e) }
@@ -162,6 +163,24 @@ fn show_forecast(place: Path) -> Text {
 }
 
 fn remind(place: Path) -> Text {
+  // The notices are read once, under the lock, and a rerun adds nothing to them.
+  claim folder.read_notices.calls.size <= 1 and folder.add_to_notices.calls.size <= 1
+  claim before folder.read_records(_) { folder.lock returned _ }
+  claim before folder.read_notices(_) { folder.lock returned _ }
+  claim before folder.add_to_notices(_, _, _) { check_lists returned _ }
+
+  // The list is of the latest mailing, from just the notices that are now on disk.
+  claim before save_notice_list(_, books, _, date) { books.latest_mailing() == date }
+  claim before save_notice_list(_, books, shown, _) {
+    any folder.read_notices(_) returned found {
+      any folder.add_to_notices(_, saved, text) returned _ {
+        saved == found
+          and ((text.is_empty() and read_register(found, books) == shown)
+            or read_register(with_new_notices(found, text), books) == shown)
+      }
+    }
+  }
+
   _lock = folder.lock(place)
   records = folder.read_records(place)
   saved_notices = folder.read_notices(place)
@@ -199,6 +218,10 @@ fn remind(place: Path) -> Text {
 
 // Returns the name of the file.
 fn save_notice_list(place: Path, books: Books, register: Register, mailing: Date) -> Text {
+  claim before folder.save_report(_, _, text) {
+    text == reports.notice_list(books, register, mailing).for_spreadsheet()
+  }
+
   list = reports.notice_list(books, register, mailing).for_spreadsheet()
   folder.save_report(place, "notices-{mailing}.csv", list)
 }

@@ -123,6 +123,8 @@ pub fn read_register(saved: Sheet?, books: Books) -> Register {
 // Returns the text to add to notices.csv, once the register that was read from it has been given
 // this mailing's notices. As with a mailing, it's read back first.
 pub fn text_for_notices(saved: Sheet?, books: Books, register: Register, mailing: Date) -> Text {
+  claim read_register(with_new_notices(saved, result), books) == register
+
   var rows = List<NoticeRow>()
   for at, subscriber in books.subscribers {
     notice = register.given[at].after(mailing) else continue

@@ -7,7 +7,7 @@ import unicode
 import ./account { Delivery }
 import ./books { Books, Subscriber }
 import ./forecast { Forecast }
-import ./notices { Kind, Register }
+import ./notices { Given, Kind, Register }
 import ./rules
 
 // The first row has the headings.
@@ -149,6 +149,23 @@ pub fn endings(books: Books, forecast: Forecast, register: Register) -> Report {
 
 // Has a row for each notice that's on record after this mailing.
 pub fn notice_list(books: Books, register: Register, mailing: Date) -> Report {
+  require register.given.size == books.subscribers.size
+
+  // Nothing is listed unless it's on record, and with its own subscriber's address.
+  claim every row in result.rows[1..] {
+    any at, subscriber in books.subscribers {
+      lists_notice(row, subscriber, register.given[at], mailing)
+    }
+  }
+
+  // Each notice has a row, and there are no more rows than that.
+  claim every at, subscriber in books.subscribers {
+    register.given[at].after(mailing) is none
+      or any row in result.rows[1..] { lists_notice(row, subscriber, register.given[at], mailing) }
+  }
+
+  claim result.rows.size == 1 + register.given.count(given => given.after(mailing) is not none)
+
   var rows: List<List<Text>> = [["subscriber", "name", "address", "notice", "ends_with"]]
   for at, subscriber in books.subscribers {
     notice = register.given[at].after(mailing) else continue
@@ -162,6 +179,14 @@ pub fn notice_list(books: Books, register: Register, mailing: Date) -> Report {
   }
 
   Report { rows }
+}
+
+spec fn lists_notice(row: [Text], subscriber: Subscriber, given: Given, mailing: Date) -> Bool {
+  row is [id, name, address, kind, ends_with]
+    and (id, name, address) == (subscriber.id, subscriber.name, subscriber.address)
+    and any notice in given.notices {
+      notice.mailing == mailing and kind == notice.kind.name and ends_with == notice.ends_with
+    }
 }
 
 // Such as "after issue may".

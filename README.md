@@ -1,24 +1,52 @@
 # Issue entitlement mailing builder
 
 Builds each magazine issue's mailing list, and works out how many issues each subscriber is still
-owed, through suspensions, renewals, double issues and backdated starts.
+owed, through suspensions, renewals, double issues and backdated starts. It also forecasts when
+each subscription ends, and lists the renewal notices to post.
 
     stet build                       # writes the command to tmp/main
     cp -r example tmp/mag
     tmp/main preview tmp/mag 44/45   # shows what would be sent, and changes nothing
     tmp/main send tmp/mag 44/45      # records the mailing, and writes the files in tmp/mag/out
+    tmp/main remind tmp/mag          # records the renewal notices that are due, and lists them
+    tmp/main forecast tmp/mag        # shows the mailings to come, and changes nothing
 
 `send` adds the mailing to mailings.csv, which is what marks it as sent. Then it writes
 `out/mailing-list-DATE.csv`, with a row for each copy to post, and `out/entitlements.csv`, with
 each subscriber's issues bought, used and remaining. Running it again for the same issue lists the
 same copies and deducts nothing, so that's also what to do after a crash.
 
-It exits with 1 for a mistake in the records or an issue that can't be mailed, 2 for a wrong
-command line, and 3 if a file can't be read or written.
+A command exits with 1 for a mistake in the records, an issue that can't be mailed or a `remind`
+before any mailing, 2 for a wrong command line, and 3 if a file can't be read or written.
+
+## Forecasts and notices
+
+`forecast` supposes that you send every issue after the latest mailing, in order and with no edits.
+Its first table has each one's `current` and `back` copies, and how many subscribers are `ending`
+with it. The second has each subscriber's issues `remaining` today, their `copies` to come, the issue
+that they end with, and the `notice` that `remind` would list now. Someone *ends with* the issue on
+whose date their last charged copy counts as sent. It shows `-` if they'd have issues left when the
+calendar ends, or would never have been charged.
+
+Run `remind` after `send`. Counting a double issue as one, the notice is:
+
+| Notice | For someone who ends with |
+|-|-|
+| early | one of the three issues after the latest mailing |
+| final | the latest mailing's issue |
+| lapsed | one of the two issues before it |
+
+It leaves out anyone who's suspended on that mailing's date, has a subscription of one issue or more
+that starts after it, or has had that notice and bought no more in all than they had then. So
+renewing starts the series again, and cancelling doesn't.
+
+It adds the notices to notices.csv, and then writes `out/notices-DATE.csv`. If none is due, it writes
+nothing. Once a mailing has notices, running it again lists the same ones, with today's names and
+addresses. Do that after a crash, and before the next `send`, since it only lists the latest mailing's.
 
 ## Check lines
 
-Both commands end with a `Check:` line for each of these. They change no file or exit code.
+`preview` and `send` end with a `Check:` line for each of these. They change no file or exit code.
 
 - Someone with issues remaining misses this one because their renewal starts later. This is said
   until the issue is on record. Move the start back if they should have it.
@@ -27,10 +55,13 @@ Both commands end with a `Check:` line for each of these. They change no file or
 - A subscriber has the same name and address as an earlier row, ignoring case and surrounding
   spaces. Both ids still get their copies. Other spellings, such as Street for St, aren't noticed.
 
+`remind` has one, if fewer than three issues follow the latest mailing. Add some to the calendar, or
+early notices will be late.
+
 ## The files
 
-The folder needs all five, as comma-separated UTF-8, even if some have only their headings. Dates
-are written as 2027-01-31. You can add columns of your own.
+The folder needs the first five, as comma-separated UTF-8, even if some have only their headings.
+Dates are written as 2027-01-31. You can add columns of your own.
 
 | File | Columns | |
 |-|-|-|
@@ -39,14 +70,16 @@ are written as 2027-01-31. You can add columns of your own.
 | subscriptions.csv | subscription, subscriber, start, issues | One row for each purchase. It covers issues dated on or after `start`. |
 | suspensions.csv | subscriber, first_day, last_day | Both days are included. Leave `last_day` empty if it isn't known yet. |
 | mailings.csv | mailing, subscriber, issue, charged | One row for each copy sent. `mailing` is the issue that it went out with, or empty if you sent it by hand. `charged` is how many issues it used, and may be 0 for a gift. |
+| notices.csv | mailing, subscriber, notice, ends_with, bought | One row for each notice, and at most one for a subscriber and mailing. `ends_with` is plain text, and `bought` is their total at the time. `remind` creates the file, and only it and `forecast` read it. |
 
 **Keep old rows,** since balances are worked out from all of them. If you delete a finished
-suspension, the issues that it held back become due. Close mailings.csv in your spreadsheet before
-you send, so that you don't save an old copy over the new one.
+suspension, the issues that it held back become due, and if you delete a notice, it can be given
+again. Close mailings.csv and notices.csv in your spreadsheet before you send or remind, so that you
+don't save an old copy over the new one.
 
 **Keep the lists in out/ too.** If a copy that's on one, or its whole mailing, has gone from
-mailings.csv, both commands stop and say so. Put the rows back from the list, with `mailing` filled
-in. They also stop at a list whose `subscriber` and `issue` columns can't be read: delete it, and
+mailings.csv, every command stops and says so. Put the rows back from the list, with `mailing` filled
+in. It also stops at a list whose `subscriber` and `issue` columns can't be read: delete it, and
 rerun its issue to remake it. The rows of every `mailing-list-DATE.csv` are checked, even if no
 issue now has that date.
 
@@ -68,13 +101,15 @@ issue isn't due to someone who has run out on its date or any later one.
 - **Someone is added after an issue was sent.** If their start covers it, it goes with the next one.
 - **You skip an issue.** The command refuses, if anybody is due that issue, until it's been sent.
 - **You sent a mailing by mistake.** If it's the latest and nothing was posted, delete its rows
-  from mailings.csv and its list from out/.
-- **Someone asks to be erased.** Delete their rows from the four files. Their rows in the lists are
-  then passed over. If a mailing went only to them, delete its list too.
+  from mailings.csv and its list from out/. Do the same for its notices, if you ran `remind`.
+- **Someone asks to be erased.** Delete their rows from every file that names them, including
+  notices.csv. Their rows in the lists are then passed over. If a mailing went only to them, delete
+  its list too.
 
 ## What's proved, and what's tested
 
-The rules are written out in src/rules.stet, apart from the code that they judge.
+The rules are written out in src/rules.stet and src/notice_rules.stet, apart from the code that they
+judge.
 
 **Proved of every account,** for any subscriptions, suspensions and history:
 
@@ -111,25 +146,50 @@ The rules are written out in src/rules.stet, apart from the code that they judge
   those are just the copies that the run added.
 - The entitlements have one row for each subscriber, with their account's own three figures.
 
+**Proved of a forecast:**
+
+- The latest mailing is the last on record, and the issues to come are the calendar's later ones.
+- The step that takes an account through those issues gives exactly the account that mailing it each
+  one in turn, with `send`'s own code, would.
+- An account's ending is the date of its last charged copy, and it has none just when it has issues
+  left or was never charged.
+
+**Proved of the notices,** given each subscriber's ending:
+
+- If the latest mailing has none, everybody is given just the one that the rules above call for,
+  with their ending and what they've bought. Otherwise nothing is added.
+- No notice is forgotten, and nobody is given one that they have on record unless they've bought more.
+- The list has a row for each of that mailing's notices, with its own subscriber's id, name and
+  address, and no other.
+
 **Proved of the files:** recording a mailing only adds to the end of mailings.csv, and a rerun adds
 nothing. The reports are written only after that step has succeeded, and for the issue that was
-asked for. There's no list unless a copy is on record. `preview` writes nothing.
+asked for. There's no list unless a copy is on record. `preview` and `forecast` write nothing.
+Likewise, `remind` only adds to the end of notices.csv, and then lists the latest mailing's notices
+from what's on record. It never runs the step that records a mailing, so it uses up nobody's issues.
 
 **Checked on every first run of `send`:** the new rows of mailings.csv read back as the same
 accounts that the reports are made from. If they didn't, it would stop before saving anything. It's
-proved that the check can't be skipped.
+proved that the check can't be skipped. `remind` checks its new rows of notices.csv in the same way.
 
 **Only tested:**
 
-- Reading the files into accounts, and finding the mistakes in them. The proofs start from what was
-  read, and know a person only by their id, so someone who's entered under two ids gets two copies.
+- Reading the files into accounts and notices, and finding the mistakes in them. The proofs start
+  from what was read, and know a person only by their id, so someone who's entered under two ids
+  gets two copies.
 - Noticing that a copy on a list, or its whole mailing, has gone from mailings.csv.
-- That the two commands run the mailing, and that `send` writes both reports, under the right names.
+- That `preview` and `send` run the mailing, that `remind` gives the notices, and that each file is
+  written, under the right name.
+- That a forecast takes each account through the right issues, that its two tables show the result,
+  and that `send` then refuses none of those issues. Forecasts are compared with the real mailings.
 - Turning the reports into CSV or a table on the screen, the counts that are printed, the messages,
   the Check lines and the exit codes.
 - Kills, power cuts, disk failures and two runs at once, which are simulated.
 
-Years of edits, copies sent by hand, previews, reruns and skipped issues are run through the command
-and compared with a separate model. Forty of them are the same in every run, and more are generated.
+Years of edits, copies sent by hand, previews, reruns, skipped issues, forecasts and reminders are run
+through the command and compared with a separate model. Forty of them are the same in every run, and
+more are generated.
+
 With 10,000 subscribers and a million past copies, all of them on lists in out/, `send` takes a few
-seconds and about 400 MB.
+seconds and about 400 MB. With two years of a monthly ahead, `forecast` and `remind` each take about
+3 seconds. Five million past copies, as after ten years of a weekly, take any command half a minute.

@@ -1,12 +1,9 @@
 # Notes
 
 ## Open questions
-- **Should `remind` stop if a list of notices in out/ has a row that notices.csv has lost?** It
-  doesn't, since the ticket only calls for that check on mailing lists, and says to create a missing
-  notices.csv. So if that file or one of its rows is deleted, the notice can be given again.
-- **Is a notice's `mailing` unknown if the calendar has that issue, but it has no mailing on
-  record?** It's accepted, and the notice still counts as given. Otherwise undoing a mailing would
-  mean deleting the record of notices that may have been posted.
+- **Should a grace copy go to someone who's suspended, already has that issue, or has had every
+  start moved past it?** The ticket says "everyone who has run out", but rules 4, 1 and 5 forbid
+  these, and it doesn't name them. So they get none, then or later.
 
 ## Rules that must always hold
 1. Nobody gets the same issue twice, whichever subscription it first went out under.
@@ -15,7 +12,7 @@
 4. While I'm suspended, nothing is sent to me and nothing is used up.
 5. I get every issue that I'm due, including those that a backdated start adds, and none from
    before my start.
-6. A copy costs me one issue and a double issue two, and never more.
+6. A copy that I'm due costs me one issue and a double issue two, and never more.
 7. A list is written only for a mailing that's on record, and that record is never lost.
 8. Once I've run out, a renewal pays only for issues from its own start, and none is charged before
    it starts.
@@ -23,16 +20,19 @@
 10. If nothing is edited, the mailings that follow a forecast are exactly as it said.
 11. Nobody gets the same notice again without buying more, and none is listed unless it's on record.
 12. Forecasts and notices use up nobody's issues.
+13. A grace copy costs nothing, then or after a renewal.
+14. Nobody gets a second grace copy without being charged for a copy since the first.
 
 ## Other rules
-- Ids, issue names, notices and headings match whatever their case or the spaces around them.
+- Ids, issue names, notices, `grace` and headings match whatever their case or the spaces around
+  them. `grace` is yes, no or blank, and a blank or a missing column means no.
 - Any mistake in the files stops the run before anything is written, and the first is reported.
   That includes a blank name or address, a repeated id, a copy that's recorded twice, and a
   history that uses more than was bought. So to cancel a subscription, lower its `issues` no
   further than what's been used.
 - A copy that was sent stays charged as recorded, even if a suspension is later entered over it, the
   start is moved past it, or it drew on a renewal that hadn't started.
-- An issue that nobody is due isn't recorded and has no list, though the entitlements are written.
+- An issue that goes to nobody isn't recorded and has no list, though the entitlements are written.
   It can be sent again until a later one has gone out. After that `send` and `preview` refuse it,
   and it only goes as a back issue.
 - A rerun, even of an old issue, lists the same copies whatever has been edited since. It uses
@@ -41,6 +41,12 @@
   gets it as a back issue. A run for an issue that's on record says how many they are.
 - A renewal with a later start adds to what's left at once, but if the earlier subscription runs out
   first, delivery waits until that date. A first run names each subscriber who misses it that way.
+- The first mailing of an issue whose `grace` is yes also goes, as a current copy charged 0, to
+  whoever has run out on its date and whose last charged copy counts as sent on the date of the
+  issue before. Marking or unmarking it afterwards changes nothing.
+- Nobody is due a grace copy, so it never goes as a back issue, stops no issue from being skipped and
+  isn't counted as still due. It moves nobody's ending. A mailing of only grace copies is on record
+  like any other, so notices count from it.
 - Two ids with the same name and address each get their copies, and `send` and `preview` say so.
 - Each row of a mailing list in out/ needs its copy in mailings.csv, with any mailing or none, unless
   its subscriber or issue has left the files. Otherwise, or if the list can't be read, every command
@@ -52,7 +58,10 @@
   date, has bought issues that start after it, or has had that notice with as many bought or more.
 - One row in notices.csv closes that mailing's notices. A rerun lists the same ones with `ends_with`
   as recorded, in today's order of subscribers, and `forecast` shows those too.
-- The clock is never read. A mailing counts as happening on its issue's date.
+- Deleting a notice's row asks for it again, since the lists of notices in out/ aren't read back. A
+  notice counts as given even if its issue has no mailing on record.
+- The clock is never read. A mailing counts as happening on its issue's date, even if that's changed
+  later, and "since" in rule 14 goes by those dates.
 - In the files in out/, a cell that a spreadsheet would run as a formula gets a ' in front. One
   such as 007 or 1/2 doesn't, though a spreadsheet may turn it into a number or a date.
 - A `send` or a `remind` waits for any other that's running in the same folder.

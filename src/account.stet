@@ -7,8 +7,9 @@ pub type Count = Int where it >= 0, "can't be negative"
 pub type IssueSize = Int where 1 <= it <= 2, "must be 1, or 2 for a double issue"
 pub type Charge = Int where 0 <= it <= 2, "must be 0, 1 or 2"
 
-// No two issues share a date, so the date identifies the issue.
-pub data Issue { date: Date, counts_as: IssueSize }
+// No two issues share a date, so the date identifies the issue. With `has_grace`, its own mailing
+// also goes, free, to those who have just run out.
+pub data Issue { date: Date, counts_as: IssueSize, has_grace: Bool = false }
 
 pub spec fn in_order_of_date(issues: [Issue]) -> Bool {
   every i in 0..issues.size {

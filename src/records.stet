@@ -17,8 +17,9 @@ pub data Records {
 }
 
 type Filled = Text where not it.is_blank(), "can't be blank"
+type YesOrNo = Text where unicode.name_key(it) is "yes" | "no" | "", "must be yes, no or blank"
 
-data IssueRow is Csv { issue: Filled, date: Date, counts_as: IssueSize }
+data IssueRow is Csv { issue: Filled, date: Date, counts_as: IssueSize, grace: YesOrNo = "" }
 data SubscriberRow is Csv { subscriber: Filled, name: Filled, address: Filled }
 data SubscriptionRow is Csv { subscription: Filled, subscriber: Filled, start: Date, issues: Count }
 data SuspensionRow is Csv { subscriber: Filled, first_day: Date, last_day: Date? }
@@ -55,7 +56,7 @@ pub fn Records.read_books(self) -> Books {
   }
 
   var loader = Loader {}
-  @issues.each_row<IssueRow>(row => loader.add_issue(row))
+  @issues.each_row<IssueRow>(row => loader.add_issue(row), optional: ["grace"])
   @subscribers.each_row<SubscriberRow>(row => loader.add_subscriber(row))
   @subscriptions.each_row<SubscriptionRow>(row => loader.add_subscription(row))
   @suspensions.each_row<SuspensionRow>(row => loader.add_suspension(row))
@@ -156,7 +157,12 @@ pub fn with_new_notices(saved: Sheet?, text: Str) -> Sheet {
 }
 
 fn Loader.add_issue(edit self, row: IssueRow) {
-  @calendar.add(row.issue, Issue { date: row.date, counts_as: row.counts_as }) catch clash {
+  has_grace = unicode.name_key(row.grace) == "yes"
+  @calendar.add(row.issue, Issue {
+    date: row.date,
+    counts_as: row.counts_as,
+    has_grace,
+  }) catch clash {
     fail bad_row(match clash {
       :same_name => "issue {row.issue} is listed twice"
       :same_date => "another issue is dated {row.date}"

@@ -45,6 +45,27 @@ test "mistakes in the calendar and the subscribers" {
   expect mistake_in(records_with(subscribers: "bo,Bo, ")) == "p, line 3: address: can't be blank"
 }
 
+// Valid records, whose second issue has this cell in a `grace` column.
+fn records_with_grace(cell: Str) -> Records {
+  issues = "issue, Grace ,date,counts_as\n1,,2027-01-01,1\n2,{cell},2027-02-01,1\n"
+  Records { ..records_with(), issues: sheet_of("i", issues) }
+}
+
+fn Records.grace_marks(self) -> List<Bool> {
+  @read_books().calendar.issues.map(issue => issue.has_grace)
+}
+
+test "grace is yes or no in any case, and a blank or a missing column means no" {
+  expect records_with_grace(each("yes", " YES ", "\u{a0}Yes")).grace_marks() == [false, true]
+  expect records_with_grace(each("no", " No", "", " ", "\u{a0}")).grace_marks() == [false, false]
+  expect records_with().grace_marks() == [false, false]
+}
+
+test "anything else under grace is a mistake" {
+  expect mistake_in(records_with_grace(each("maybe", "y", "1", "true", "y es", "yes no", "-")))
+    == "i, line 3: grace: must be yes, no or blank"
+}
+
 test "mistakes in subscriptions and suspensions" {
   expect mistake_in(records_with(subscriptions: "S1,ann,2027-01-01,2"))
     == "s, line 3: subscription S1 is listed twice"

@@ -13,12 +13,14 @@ fn Sheet.mistake(self, line: Int, message: Str) -> Mistake {
   Mistake { message: "{@name}, line {line}: {message}" }
 }
 
-// Returns a reader that's just past the header, which has every column of `Row`.
-fn Sheet.open<Row: csv.Csv>(self) -> csv.Reader {
+// Returns a reader that's just past the header, which has every column of `Row` that isn't
+// `optional`.
+fn Sheet.open<Row: csv.Csv>(self, optional: [Str] = []) -> csv.Reader {
   text = @bytes.utf8() else fail Mistake { message: "{@name}: save this file as CSV in UTF-8" }
   var reader = csv.named_reader(text, ',')
   reader.rename_columns(name => unicode.name_key(name))
   for column in csv.column_names<Row>() {
+    if optional.has(column) { continue }
     if not reader.names.has(column) { fail @mistake(1, "there's no column \"{column}\"") }
   }
 
@@ -26,12 +28,17 @@ fn Sheet.open<Row: csv.Csv>(self) -> csv.Reader {
 }
 
 // Other columns are ignored, and so are the rows of empty cells that spreadsheets leave behind.
-pub fn Sheet.each_row<Row: csv.Csv + Owned>(self, handle: fn(Row) fails BadRow) {
+// The file may lack the `optional` columns, whose fields then get their defaults.
+pub fn Sheet.each_row<Row: csv.Csv + Owned>(
+  self,
+  handle: fn(Row) fails BadRow,
+  optional: [Str] = [],
+) {
   {
-    var reader = @open<Row>()
+    var reader = @open<Row>(optional)
     while reader.next() {
       if reader.row.all(cell => cell.is_blank()) { continue }
-      row = reader.decode<Row>(csv.RecordOptions { trim_cells: true })
+      row = reader.decode<Row>(csv.RecordOptions { allow_missing: optional, trim_cells: true })
       handle(row) catch e { fail @mistake(reader.line, e.message) }
     }
   } catch e {

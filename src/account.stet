@@ -194,23 +194,59 @@ fn Account.send_copy(edit self, issue: Issue, mailing: Date) {
   @add_delivery(Delivery { issue, mailing, charged })
 }
 
-// Sends every issue that's due, up to the one dated `mailing`. The oldest go first when there
-// aren't enough left for all of them.
+// The issue dated `mailing`, if it goes to this account as a grace copy.
+fn Account.grace_issue(self, calendar: [Issue], mailing: Date) -> Issue? {
+  proved require in_order_of_date(calendar)
+
+  at = calendar.partition_point(issue => issue.date < mailing)
+  issue = try calendar.get(at)
+  previous = try calendar.get(at - 1)
+  if issue.date != mailing or not issue.has_grace { return none }
+
+  started = @subscriptions.filter(each => each.start <= mailing)
+  has_just_run_out =
+    started.sum(each => each.issues) <= @used and @last_charged_on() == previous.date
+  if not has_just_run_out { return none }
+
+  // Even a free copy isn't sent twice, or from before the first start.
+  if @has_received(issue) or started.is_empty() { return none }
+  issue
+}
+
+fn Account.send_grace_copy(edit self, issue: Issue) {
+  proved require not @has_received(issue)
+
+  @add_delivery(Delivery { issue, mailing: issue.date, charged: 0 })
+}
+
+// Sends a grace copy, or else every issue that's due, up to the one dated `mailing`. The oldest go
+// first when there aren't enough left for all of them.
 pub fn Account.mail(edit self, calendar: [Issue], mailing: Date) {
   proved require in_order_of_date(calendar)
   claim rules.only_adds_copies(old self, self)
   claim rules.waits_out_suspension(old self, self, mailing)
-  claim rules.sends_only_what_is_owed(old self, self, calendar, mailing)
-  claim rules.charges_fairly(old self, self, mailing)
-  claim rules.keeps_renewals_for_their_own_issues(old self, self)
+  claim if rules.gets_grace_copy(old self, calendar, mailing) {
+    rules.sends_just_a_grace_copy(old self, self, calendar, mailing)
+  } else {
+    rules.sends_only_what_is_owed(old self, self, calendar, mailing)
+      and rules.charges_fairly(old self, self, mailing)
+      and rules.keeps_renewals_for_their_own_issues(old self, self)
+      and rules.sends_oldest_first(old self, self, calendar)
+  }
+
   claim rules.charges_nothing_early(old self, self)
-  claim rules.sends_oldest_first(old self, self, calendar)
   claim rules.marks_the_new_copies(old self, self, mailing)
   claim rules.leaves_nothing_owed(self, calendar, mailing)
   claim rules.withholds_nothing_paid_for(self, calendar, mailing)
 
   // Back issues wait too, since nobody may be there to receive them.
   if @is_suspended_on(mailing) { return }
+
+  // Someone who has run out isn't due anything, so a grace copy goes alone.
+  if @grace_issue(calendar, mailing) is some(issue) {
+    @send_grace_copy(issue)
+    return
+  }
 
   spec before = self
   for at, issue in calendar {
@@ -280,6 +316,11 @@ fn Account.mail_since(edit self, calendar: [Issue], mailing: Date, settled: Size
   claim if (old self).is_suspended_on(mailing) { identical(self, old self) }
 
   if @is_suspended_on(mailing) { return }
+  if @grace_issue(calendar, mailing) is some(issue) {
+    @send_grace_copy(issue)
+    return
+  }
+
   for at, issue in calendar {
     invariant identical(self, Account.mail.after(at).self)
     invariant if at <= settled { identical(self, old self) }
@@ -296,5 +337,9 @@ pub fn Account.ends_on(self) -> Date? {
   }
 
   if @remaining > 0 { return none }
+  @last_charged_on()
+}
+
+fn Account.last_charged_on(self) -> Date? {
   @received.filter(delivery => delivery.charged > 0).map(delivery => delivery.sent_on()).max()
 }

@@ -42,9 +42,9 @@ test "a total that's too large to count is refused" {
 }
 
 // Runs the mailing for a month, and returns the months of the issues that it sent.
-fn Account.mail_month(edit self, month: Int) -> List<Int> {
+fn Account.mail_month(edit self, month: Int, has_grace: Bool = false) -> List<Int> {
   before = @received.size
-  @mail(List.filled_by(12, index => issue_of(index + 1)), day(month, 15))
+  @mail(List.filled_by(12, index => Issue { ..issue_of(index + 1), has_grace }), day(month, 15))
   @received[before..].map(delivery => Int(delivery.issue.date.month))
 }
 
@@ -165,4 +165,63 @@ test "back issues wait until a suspension is over, and leave out the issues insi
   account = account.amended([(1, 9)])
   expect account.mail_month(4) == []
   expect account.mail_month(5) == [1, 2, 5]
+}
+
+// Runs the mailings up to this month's, with every issue marked for grace.
+fn Account.mail_with_grace(edit self, last_month: Int) -> List<List<Int>> {
+  List.filled_by(last_month, index => @mail_month(index + 1, has_grace: true))
+}
+
+test "there's one grace copy each time that someone runs out, and none before their first charge" {
+  var account = account_with([(2, 1), (6, 1)])
+  expect account.mail_with_grace(9) == [[], [2], [3], [], [], [6], [7], [], []]
+  expect account.received.map(delivery => Int(delivery.charged)) == [1, 0, 1, 0]
+}
+
+test "a grace copy stays free under a renewal that's moved back over it" {
+  var account = account_with([(1, 1)])
+  expect account.mail_with_grace(2) == [[1], [2]]
+  account = account.amended([(1, 1), (1, 6)])
+  expect account.mail_month(3) == [3]
+  expect (account.used, account.remaining) == (2, 5)
+}
+
+test "a renewal that starts on the issue's date pays for it, and one a day later doesn't" {
+  (start, charged) = each((15, 1), (16, 0))
+  var account = account_with([(1, 1)])
+  account.subscribe(Subscription { start: day(2, start), issues: 6 })
+  expect account.mail_with_grace(2) == [[1], [2]]
+  expect account.received[1].charged == charged
+}
+
+test "a grace copy follows the mailing of a last back issue, and doesn't go with it" {
+  var account = account_with([(1, 2)])
+  account.record(sent(3, 1))
+  expect [4, 5, 6].map(month => account.mail_month(month, has_grace: true)) == [[1], [5], []]
+}
+
+test "a grace copy goes by the last charged copy's date, whatever the history's order" {
+  (month, charged, months) = each((1, 1, [4]), (9, 0, [4]), (9, 1, List<Int>()))
+  var account = account_with([(1, 1 + charged)])
+  account.record(sent(3, 1))
+  account.record(Delivery { issue: issue_of(month), mailing: none, charged })
+  expect account.mail_month(4, has_grace: true) == months
+}
+
+test "someone who's suspended gets no grace copy, then or later" {
+  var account = account_with([(1, 1)])
+  account.suspend(Suspension { first_day: day(2, 15), last_day: day(2, 15) })
+  expect account.mail_with_grace(3) == [[1], [], []]
+}
+
+test "someone who already has the issue gets no grace copy of it, or of the next" {
+  var account = account_with([(1, 1)])
+  account.record(Delivery { issue: issue_of(2), mailing: none, charged: 0 })
+  expect account.mail_with_grace(3) == [[1], [], []]
+}
+
+test "there's no grace copy from before the first start, if that's been moved later" {
+  var account = account_with([(3, 1)])
+  account.record(sent(1, 1))
+  expect account.mail_month(2, has_grace: true) == []
 }

@@ -68,7 +68,7 @@ fn Books.first_skipped_issue(self, mailing: Date) -> Date? {
   none
 }
 
-// Sends everybody what they're due, up to the issue that's dated `mailing`.
+// Sends everybody what they're due, up to the issue that's dated `mailing`, and any grace copies.
 pub fn Books.mail(edit self, mailing: Date) {
   spec before = old self
   spec is_rerun = rules.is_on_record(before, mailing)

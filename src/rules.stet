@@ -136,6 +136,35 @@ pub spec fn sends_oldest_first(before: Account, after: Account, calendar: [Issue
   }
 }
 
+// The issue with this date is marked for grace, I've run out on its date, and I was last charged on
+// the date of the issue before. I'm not suspended, I don't have it yet, and I had a start by then.
+pub spec fn gets_grace_copy(account: Account, calendar: [Issue], mailing: Date) -> Bool {
+  (any i in 1..calendar.size {
+    calendar[i].date == mailing
+      and calendar[i].has_grace
+      and was_last_charged_on(account, calendar[i - 1].date)
+  })
+    and has_run_out(account, mailing)
+    and not is_away(account, mailing)
+    and not has_issue(account, mailing)
+    and any subscription in account.subscriptions { subscription.start <= mailing }
+}
+
+// My only new copy is of the mailing's own issue, and it's free.
+pub spec fn sends_just_a_grace_copy(
+  before: Account,
+  after: Account,
+  calendar: [Issue],
+  mailing: Date,
+) -> Bool {
+  after.received.last() is some(sent)
+    and after.received == before.received + [sent]
+    and calendar.has(sent.issue)
+    and sent.issue.date == mailing
+    and sent.mailing == mailing
+    and sent.charged == 0
+}
+
 // On a mailing's first run, the copies that are marked with its date are just those that it adds.
 pub spec fn marks_the_new_copies(before: Account, after: Account, mailing: Date) -> Bool {
   if every delivery in before.received { delivery.mailing != mailing } {
@@ -152,11 +181,13 @@ pub spec fn does_no_wrong(
 ) -> Bool {
   only_adds_copies(before, after)
     and waits_out_suspension(before, after, mailing)
-    and sends_only_what_is_owed(before, after, calendar, mailing)
-    and charges_fairly(before, after, mailing)
-    and keeps_renewals_for_their_own_issues(before, after)
     and charges_nothing_early(before, after)
-    and sends_oldest_first(before, after, calendar)
+    and ((gets_grace_copy(before, calendar, mailing)
+        and sends_just_a_grace_copy(before, after, calendar, mailing))
+      or (sends_only_what_is_owed(before, after, calendar, mailing)
+        and charges_fairly(before, after, mailing)
+        and keeps_renewals_for_their_own_issues(before, after)
+        and sends_oldest_first(before, after, calendar)))
 }
 
 // Unless I'm suspended, I'm left waiting for no issue that's out by now.
@@ -231,10 +262,13 @@ pub spec fn has_no_mailing_after(books: Books, latest: Date?) -> Bool {
 
 // I have nothing left, and the last copy that I was charged for counts as sent on this date.
 pub spec fn ends_on(account: Account, date: Date) -> Bool {
-  account.remaining == 0
-    and (any each in account.received {
-      each.charged > 0 and (each.mailing else each.issue.date) == date
-    })
+  account.remaining == 0 and was_last_charged_on(account, date)
+}
+
+pub spec fn was_last_charged_on(account: Account, date: Date) -> Bool {
+  (any each in account.received {
+    each.charged > 0 and (each.mailing else each.issue.date) == date
+  })
     and every each in account.received {
       each.charged == 0 or (each.mailing else each.issue.date) <= date
     }

@@ -1039,16 +1039,21 @@ test "in any busy year, the mailings that follow a forecast are as it said" (see
   scenarios.run(main, autostart: false, () => expect_forecast_to_hold(seed, now))
 }
 
-// Forecasts just before this month's mailing, and compares that with what `send` then does. The
-// model only supplies the files.
-fn expect_forecast_to_hold(seed: u64, now: Month) {
+// A busy year just before this month's mailing, with the next two months' edits already made.
+fn model_before(seed: u64, now: Month) -> Model {
   var magazine = Model.new()
   for (month, step) in model.busy_year(seed) {
     for earlier in 1..min(month, now) { magazine.mail(earlier) }
     if month <= now + 2 and step is :change(change) { magazine.apply(change) }
   }
 
-  write_files_of(magazine)
+  magazine
+}
+
+// Forecasts just before this month's mailing, and compares that with what `send` then does. The
+// model only supplies the files.
+fn expect_forecast_to_hold(seed: u64, now: Month) {
+  write_files_of(model_before(seed, now))
   (order, endings) = forecast_tables()
   known = text_of("mailings.csv").lines().size
   for row in order {
@@ -1487,5 +1492,33 @@ test "a mistake under grace stops the run, even for another issue" with scenario
     mark_for_grace(["", "", "maybe"])
     expect run_command("send mag jan")
       == refusal("issues.csv, line 4: grace: must be yes, no or blank")
+  })
+}
+
+test "in forty busy years, grace copies to come change nothing but the forecast's copies"
+    with scenarios {
+  var years_with_grace = 0
+  for seed in 0..40 {
+    scenarios.run(main, autostart: false, () => {
+      write_files_of(model_before(u64(seed), 1 + seed % 10))
+      (order, endings) = forecast_tables()
+      write_file("mag/issues.csv", text_of("issues.csv").replace("yes", "no"))
+      (unmarked_order, unmarked_endings) = forecast_tables()
+
+      expect without_column(order, 2) == without_column(unmarked_order, 2)
+      expect without_column(endings, 3) == without_column(unmarked_endings, 3)
+      if order != unmarked_order { years_with_grace += 1 }
+    })
+  }
+
+  // The comparison shows nothing unless a fair share of the years have a grace copy.
+  expect years_with_grace >= 10
+}
+
+fn without_column(rows: [Text], column: Int) -> List<Text> {
+  rows.map(row => {
+    var cells = row.split('|').list()
+    _ = cells.remove(column)
+    cells.join("|")
   })
 }

@@ -20,16 +20,22 @@ pub type Edit =
   | lift_latest_suspension
   | send_by_hand(Reader, Month, charged: Price)
   | move_house(Reader)
+  | mark_for_grace(Month, is_marked: Bool)
 
 // A command may name any issue, so it can be a rerun of an old one, or skip some.
 pub type Step = change(Edit) | send(Month) | preview(Month)
 
 // Generated lists are often too short for their steps to meet. This draws four steps a month, with
-// dates mostly close to that month.
+// dates mostly close to that month, and then marks or unmarks the last issue, this one or a later.
 pub fn busy_year(seed: u64) -> List<(Month, Step)> {
-  var rng = random.new(seed), steps = List<(Month, Step)>()
+  var rng = random.new(seed), marks = random.new(~seed), steps = List<(Month, Step)>()
   for now in 1..=12 {
     for _ in 0..4 { steps.push((now, draw_step(edit rng, now))) }
+    for month in max(now - 1, 1)..=min(now + 2, 12) {
+      if marks.below(2) == 0 {
+        steps.push((now, :change(:mark_for_grace(month, marks.below(4) > 0))))
+      }
+    }
   }
 
   steps
@@ -63,6 +69,7 @@ pub type Model {
   away: List<Away> = [],
   sent: List<Sent> = [],
   moves: List<Reader> = [],
+  marked: Map<Int, Bool> = Map(),
   noticed: List<Noticed> = [],
 }
 
@@ -97,6 +104,7 @@ pub fn Model.apply(edit self, change: Edit) {
       @sent.push(Sent { reader, month, mailing: none, charged })
     }
     :move_house(reader) => @moves.push(reader)
+    :mark_for_grace(month, is_marked) => @marked[month] = is_marked
   }
 }
 
@@ -106,9 +114,10 @@ fn Model.address(self, reader: Reader) -> Text {
 
 // The five files, each with its name. The calendar is newest first, to make the program sort it.
 pub fn Model.files(self) -> List<(Text, Text)> {
-  var issues = "issue,date,counts_as\n"
+  var issues = "issue,date,counts_as,grace\n"
   for month in reverse 1..13 {
-    issues += "{month},{date_of(issue_day(month))},{weight(month)}\n"
+    grace = @marked.get(month).map(is_marked => if is_marked { "yes" } else { "no" }) else ""
+    issues += "{month},{date_of(issue_day(month))},{weight(month)},{grace}\n"
   }
 
   var subscribers = "subscriber,name,address\n"
@@ -213,6 +222,28 @@ fn Model.should_get(self, reader: Reader, month: Month) -> Bool {
     and not @runs_out_from(reader, month)
 }
 
+// The issue on whose date the reader's last charged copy counts as sent.
+fn Model.last_charged(self, reader: Reader) -> Month? {
+  for month in reverse 1..13 {
+    for each in @sent {
+      if each.reader == reader and each.charged > 0 and (each.mailing else each.month) == month {
+        return month
+      }
+    }
+  }
+
+  none
+}
+
+fn Model.should_get_grace(self, reader: Reader, now: Month) -> Bool {
+  @marked.get(now) == true
+    and @has_run_out(reader, issue_day(now))
+    and @last_charged(reader) is some(last)
+    and last + 1 == now
+    and not @has(reader, now)
+    and @bought.any(each => each.reader == reader and each.start <= issue_day(now))
+}
+
 // The latest mailing that went to anybody, or 0. It and all before it are over.
 pub fn Model.last_mailing(self) -> Int { @sent.map(each => Int(each.mailing else 0)).max() else 0 }
 
@@ -236,6 +267,10 @@ pub fn Model.mail(edit self, now: Month) {
         @sent.push(Sent { reader, month, mailing: now, charged: 1 })
         if not @runs_out_from(reader, now) { @sent[@sent.size - 1].charged = weight(month) }
       }
+    }
+
+    if @should_get_grace(reader, now) {
+      @sent.push(Sent { reader, month: now, mailing: now, charged: 0 })
     }
   }
 }
@@ -301,15 +336,7 @@ fn Model.at_year_end(self) -> Model {
 fn Model.ending(self, reader: Reader) -> Month? {
   after = @at_year_end()
   if after.left(reader) > 0 { return none }
-  for month in reverse 1..13 {
-    for each in after.sent {
-      if each.reader == reader and each.charged > 0 and (each.mailing else each.month) == month {
-        return month
-      }
-    }
-  }
-
-  none
+  after.last_charged(reader)
 }
 
 fn Model.notice_due(self, reader: Reader) -> Noticed? {

@@ -197,13 +197,26 @@ fn Account.send_copy(edit self, issue: Issue, mailing: Date) {
 // The issue dated `mailing`, if it goes to this account as a grace copy.
 fn Account.grace_issue(self, calendar: [Issue], mailing: Date) -> Issue? {
   proved require in_order_of_date(calendar)
+  claim if not rules.is_away(self, mailing) {
+    (result is not none) == rules.gets_grace_copy(self, calendar, mailing)
+  }
+
+  claim if result is some(issue) {
+    calendar.has(issue) and issue.date == mailing and not rules.has_issue(self, mailing)
+  }
 
   at = calendar.partition_point(issue => issue.date < mailing)
   issue = try calendar.get(at)
   previous = try calendar.get(at - 1)
   if issue.date != mailing or not issue.has_grace { return none }
 
+  // If the last charge came before this issue, all that's been used counts against what has
+  // started.
   started = @subscriptions.filter(each => each.start <= mailing)
+  prove if rules.was_last_charged_on(self, previous.date) {
+    rules.left_on(self, mailing) == started.sum(each => each.issues) - @used
+  }
+
   has_just_run_out =
     started.sum(each => each.issues) <= @used and @last_charged_on() == previous.date
   if not has_just_run_out { return none }
@@ -215,6 +228,7 @@ fn Account.grace_issue(self, calendar: [Issue], mailing: Date) -> Issue? {
 
 fn Account.send_grace_copy(edit self, issue: Issue) {
   proved require not @has_received(issue)
+  claim rules.marks_the_new_copies(old self, self, issue.date)
 
   @add_delivery(Delivery { issue, mailing: issue.date, charged: 0 })
 }
@@ -235,6 +249,8 @@ pub fn Account.mail(edit self, calendar: [Issue], mailing: Date) {
   }
 
   claim rules.charges_nothing_early(old self, self)
+  claim rules.costs_nothing_after_running_out(old self, self, mailing)
+  claim rules.gives_no_second_grace(old self, self, calendar, mailing)
   claim rules.marks_the_new_copies(old self, self, mailing)
   claim rules.leaves_nothing_owed(self, calendar, mailing)
   claim rules.withholds_nothing_paid_for(self, calendar, mailing)
@@ -341,5 +357,10 @@ pub fn Account.ends_on(self) -> Date? {
 }
 
 fn Account.last_charged_on(self) -> Date? {
+  claim match result {
+    some(date) => rules.was_last_charged_on(self, date)
+    none => every delivery in @received { delivery.charged == 0 }
+  }
+
   @received.filter(delivery => delivery.charged > 0).map(delivery => delivery.sent_on()).max()
 }

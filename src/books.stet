@@ -121,6 +121,16 @@ pub fn Books.mail(edit self, mailing: Date) {
     }
   }
 
+  // A first run sends a grace copy to everybody who should get one.
+  claim if succeeds and not is_rerun {
+    every i, subscriber in @subscribers {
+      was = before.subscribers[i].account
+      if rules.gets_grace_copy(was, @calendar.issues, mailing) {
+        rules.sends_just_a_grace_copy(was, subscriber.account, @calendar.issues, mailing)
+      }
+    }
+  }
+
   if @is_on_record(mailing) { return }
   if @is_closed(mailing) { fail PassedOver {} }
   if @first_skipped_issue(mailing) is some(date) { fail SkippedIssue { date } }

@@ -165,6 +165,44 @@ pub spec fn sends_just_a_grace_copy(
     and sent.charged == 0
 }
 
+// The harm: once I've run out, whatever a mailing sends me takes nothing from me or from a renewal.
+// I'm owed the same issues as before, and my last charge is where it was.
+pub spec fn costs_nothing_after_running_out(
+  before: Account,
+  after: Account,
+  mailing: Date,
+) -> Bool {
+  if has_run_out(before, mailing) {
+    after.remaining == before.remaining and every date: Date {
+      left_on(after, date) == left_on(before, date)
+        and is_owed(after, date) == is_owed(before, date)
+        and was_last_charged_on(after, date) == was_last_charged_on(before, date)
+    }
+  }
+}
+
+// The harm: I'm sent a free copy only if I've been charged since each earlier issue that I got free
+// with its own mailing.
+pub spec fn gives_no_second_grace(
+  before: Account,
+  after: Account,
+  calendar: [Issue],
+  mailing: Date,
+) -> Bool {
+  every i in before.received.size..after.received.size {
+    after.received[i].charged > 0 or every first in before.received {
+      if first.charged == 0
+          and first.mailing == first.issue.date
+          and first.issue.date < mailing
+          and calendar.has(first.issue) {
+        any paid in before.received {
+          paid.charged > 0 and (paid.mailing else paid.issue.date) >= first.issue.date
+        }
+      }
+    }
+  }
+}
+
 // On a mailing's first run, the copies that are marked with its date are just those that it adds.
 pub spec fn marks_the_new_copies(before: Account, after: Account, mailing: Date) -> Bool {
   if every delivery in before.received { delivery.mailing != mailing } {
@@ -182,6 +220,8 @@ pub spec fn does_no_wrong(
   only_adds_copies(before, after)
     and waits_out_suspension(before, after, mailing)
     and charges_nothing_early(before, after)
+    and costs_nothing_after_running_out(before, after, mailing)
+    and gives_no_second_grace(before, after, calendar, mailing)
     and ((gets_grace_copy(before, calendar, mailing)
         and sends_just_a_grace_copy(before, after, calendar, mailing))
       or (sends_only_what_is_owed(before, after, calendar, mailing)

@@ -229,6 +229,7 @@ fn Account.grace_issue(self, calendar: [Issue], mailing: Date) -> Issue? {
 fn Account.send_grace_copy(edit self, issue: Issue) {
   proved require not @has_received(issue)
   claim rules.marks_the_new_copies(old self, self, issue.date)
+  claim rules.costs_nothing_after_running_out(old self, self, issue.date)
 
   @add_delivery(Delivery { issue, mailing: issue.date, charged: 0 })
 }
@@ -268,6 +269,7 @@ pub fn Account.mail(edit self, calendar: [Issue], mailing: Date) {
   for at, issue in calendar {
     // Sending a copy never makes another issue due, so one pass is enough.
     invariant every date: Date { rules.is_owed(before, date) or not rules.is_owed(self, date) }
+    invariant if rules.has_run_out(before, mailing) { identical(self, before) }
     invariant rules.only_adds_copies(before, self)
     invariant rules.marks_the_new_copies(before, self, mailing)
     invariant rules.leaves_nothing_owed(self, calendar[..at], mailing)

@@ -48,3 +48,13 @@ summary='2,400 notices after issue 120: 1,200 early, 400 final, 800 lapsed'
 "$PROGRAM" remind . | grep -q "^Already recorded $summary"
 test "$(wc -l < notices.csv)" -eq 272401
 test "$(wc -l < out/notices-2026-12-01.csv)" -eq 2401
+
+# With every issue marked for grace, each also goes to the 400 who ended with the one before.
+sed '1s/$/,grace/; 2,$s/$/,yes/' issues.csv > ../marked.csv
+mv ../marked.csv issues.csv
+"$PROGRAM" forecast . > ../forecast.txt
+grep -q '^121  *2027-01-01  *8400  *0  *400$' ../forecast.txt
+grep -q '^141  *2028-09-01  *400  *0  *0$' ../forecast.txt
+grep -q '^142  *2028-10-01  *0  *0  *0$' ../forecast.txt
+"$PROGRAM" send . 121 | grep -q 'recorded as sent: 8,400 copies (0 back issues)'
+test "$(grep -c ',121,current,0' out/mailing-list-2027-01-01.csv)" -eq 400

@@ -2,7 +2,8 @@
 
 Builds each magazine issue's mailing list, and works out how many issues each subscriber is still
 owed, through suspensions, renewals, double issues and backdated starts. It also forecasts when
-each subscription ends, and lists the renewal notices to post.
+each subscription ends, lists the renewal notices to post, and can send a free grace copy to people
+who have just run out.
 
     stet build                       # writes the command to tmp/main
     cp -r example tmp/mag
@@ -18,6 +19,20 @@ same copies and deducts nothing, so that's also what to do after a crash.
 
 A command exits with 1 for a mistake in the records, an issue that can't be mailed or a `remind`
 before any mailing, 2 for a wrong command line, and 3 if a file can't be read or written.
+
+## Grace copies
+
+To send one more issue, free, to people who have just run out, put `yes` in that issue's `grace`
+column in issues.csv. Its first mailing then also goes to everyone who has run out on its date, and
+whose last charged copy counts as sent on the date of the issue just before it. That includes someone
+whose renewal starts later. It leaves out anyone who's suspended on its date, already has the issue,
+or has no subscription that starts by then.
+
+The copy is `current` with `charged` 0, even for a double issue, and stays free if a renewal is moved
+back over it. It's previewed, recorded, listed, counted and forecast like any other, and doesn't move
+the issue that anyone ends with. Nobody is *due* one, so it never goes as a back issue, doesn't stop
+you skipping an issue, and isn't counted as still due. Marking or unmarking an issue whose mailing is
+on record changes nothing.
 
 ## Forecasts and notices
 
@@ -65,11 +80,11 @@ Dates are written as 2027-01-31. You can add columns of your own.
 
 | File | Columns | |
 |-|-|-|
-| issues.csv | issue, date, counts_as | `counts_as` is 1, or 2 for a double issue. Each issue has its own date. |
+| issues.csv | issue, date, counts_as | `counts_as` is 1, or 2 for a double issue. Each issue has its own date. A `grace` column is optional, and holds yes, no or nothing, which means no. |
 | subscribers.csv | subscriber, name, address | One row, and one id, for each person. |
 | subscriptions.csv | subscription, subscriber, start, issues | One row for each purchase. It covers issues dated on or after `start`. |
 | suspensions.csv | subscriber, first_day, last_day | Both days are included. Leave `last_day` empty if it isn't known yet. |
-| mailings.csv | mailing, subscriber, issue, charged | One row for each copy sent. `mailing` is the issue that it went out with, or empty if you sent it by hand. `charged` is how many issues it used, and may be 0 for a gift. |
+| mailings.csv | mailing, subscriber, issue, charged | One row for each copy sent. `mailing` is the issue that it went out with, or empty if you sent it by hand. `charged` is how many issues it used, and is 0 for a gift or a grace copy. |
 | notices.csv | mailing, subscriber, notice, ends_with, bought | One row for each notice, and at most one for a subscriber and mailing. `ends_with` is plain text, and `bought` is their total at the time. `remind` creates the file, and only it and `forecast` read it. |
 
 **Keep old rows,** since balances are worked out from all of them. If you delete a finished
@@ -122,18 +137,27 @@ judge.
 - It only adds copies. The calendar, names, addresses, subscriptions, suspensions and earlier copies
   are left alone.
 - It sends nothing to someone who's suspended on its date.
-- It sends only issues that are in the calendar, dated no later than itself, outside any suspension
-  and *covered*. That means that the subscriptions that had started by the issue's date weren't used
-  up by earlier issues, so nothing goes out from before a first start or from a gap.
-- Someone who has run out on any date is sent only issues from the start of a renewal after it.
+- On its first run, everyone who should get a grace copy, as described above, is sent that one copy,
+  charged 0. Nobody else is sent a free copy.
+- Someone who has run out on its date is charged nothing. What they have left on any date, the issues
+  that they're due and the date of their last charge all stay as they were.
+- Nobody gets a second grace copy unless a charged copy counts as sent on or after the first one's
+  date, given that the first one's issue is in the calendar. Refusing a history that names an issue
+  that isn't is only tested.
+- Apart from a grace copy, it sends only issues that are in the calendar, dated no later than itself,
+  outside any suspension and *covered*. That means that the subscriptions that had started by the
+  issue's date weren't used up by earlier issues, so nothing is charged from before a first start or
+  from a gap.
+- Apart from a grace copy, someone who has run out on any date is sent only issues from the start of
+  a renewal after it.
 - No subscription is charged before it starts: on no date do the copies sent by then cost more than
   the subscriptions that have started. If the history already did that, it's made no worse.
-- On its first run, someone who isn't suspended gets every such issue that they lack, oldest first,
-  unless they've run out on its date or a later one, counting this run's copies. If an issue that's
-  out is withheld and no suspension is the reason, they have no more left than their subscriptions
-  that start after it add up to.
-- Each copy costs what the issue counts as, except that the last costs 1 if that makes them run out
-  on the mailing's date or later.
+- On its first run, someone who isn't suspended gets every covered issue that's out, outside any
+  suspension and that they lack, oldest first, unless they've run out on its date or a later one,
+  counting this run's copies. If an issue that's out is withheld and no suspension is the reason, they
+  have no more left than their subscriptions that start after it add up to.
+- Each copy but a grace copy costs what the issue counts as, except that the last costs 1 if that
+  makes them run out on the mailing's date or later.
 - Once it has sent anything, running it again changes no account.
 - Otherwise, if the files have no mistake, it's refused just when a later issue has gone out, or when
   somebody is due an earlier issue that comes after the last mailing. A refusal changes no account,
@@ -174,22 +198,24 @@ proved that the check can't be skipped. `remind` checks its new rows of notices.
 
 **Only tested:**
 
-- Reading the files into accounts and notices, and finding the mistakes in them. The proofs start
-  from what was read, and know a person only by their id, so someone who's entered under two ids
-  gets two copies.
+- Reading the files into the calendar, accounts and notices, and finding the mistakes in them. The
+  proofs start from what was read, and know a person only by their id, so someone who's entered under
+  two ids gets two copies.
 - Noticing that a copy on a list, or its whole mailing, has gone from mailings.csv.
 - That `preview` and `send` run the mailing, that `remind` gives the notices, and that each file is
   written, under the right name.
 - That a forecast takes each account through the right issues, that its two tables show the result,
   and that `send` then refuses none of those issues. Forecasts are compared with the real mailings.
+- That marking issues for grace leaves the forecast's endings and notices as they were.
 - Turning the reports into CSV or a table on the screen, the counts that are printed, the messages,
   the Check lines and the exit codes.
 - Kills, power cuts, disk failures and two runs at once, which are simulated.
 
-Years of edits, copies sent by hand, previews, reruns, skipped issues, forecasts and reminders are run
-through the command and compared with a separate model. Forty of them are the same in every run, and
-more are generated.
+Years of edits, copies sent by hand, grace copies, previews, reruns, skipped issues, forecasts and
+reminders are run through the command and compared with a separate model. Forty of them are the same
+in every run, and more are generated.
 
 With 10,000 subscribers and a million past copies, all of them on lists in out/, `send` takes a few
-seconds and about 400 MB. With two years of a monthly ahead, `forecast` and `remind` each take about
-3 seconds. Five million past copies, as after ten years of a weekly, take any command half a minute.
+seconds and about 400 MB. With two years of a monthly ahead, `forecast` and `remind` each take 3 to 6
+seconds. Five million past copies, as after ten years of a weekly, take any command from half a
+minute to a little over one, and `send` about 1.7 GB.

@@ -279,6 +279,7 @@ pub fn Account.mail(edit self, calendar: [Issue], mailing: Date) {
       }
     }
 
+    // The copies so far keep the rules, and are all older than the issues still to be looked at.
     invariant rules.sends_only_what_is_owed(before, self, calendar, mailing)
     invariant every i in before.received.size..@received.size {
       every j in at..calendar.size { @received[i].issue.date < calendar[j].date }

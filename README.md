@@ -126,6 +126,10 @@ issue isn't due to someone who has run out on its date or any later one.
 The rules are written out in src/rules.stet and src/notice_rules.stet, apart from the code that they
 judge.
 
+The proofs start from the files as they're read today. They know a person only by their id, so someone
+who's entered under two ids gets two copies. They go by today's dates, so redating mailed issues into
+another order can allow a second grace copy. And they know nothing of a row that's been deleted.
+
 **Proved of every account,** for any subscriptions, suspensions and history:
 
 - No id has two accounts, and no account holds the same issue twice.
@@ -139,29 +143,28 @@ judge.
 - It sends nothing to someone who's suspended on its date.
 - On its first run, everyone who should get a grace copy, as described above, is sent that one copy,
   charged 0. Nobody else is sent a free copy.
-- Someone who has run out on its date is charged nothing. What they have left on any date, the issues
-  that they're due and the date of their last charge all stay as they were.
-- Nobody gets a second grace copy unless a charged copy counts as sent on or after the first one's
-  date, given that the first one's issue is in the calendar. Refusing a history that names an issue
-  that isn't is only tested.
-- Apart from a grace copy, it sends only issues that are in the calendar, dated no later than itself,
-  outside any suspension and *covered*. That means that the subscriptions that had started by the
-  issue's date weren't used up by earlier issues, so nothing is charged from before a first start or
-  from a gap.
-- Apart from a grace copy, someone who has run out on any date is sent only issues from the start of
-  a renewal after it.
+- Someone who has run out on its date is charged nothing. So a grace copy doesn't change what they
+  have left, the issues that they're due or the date of their last charge.
+- Nobody gets a second grace copy unless a charged copy counts as sent on or after the first one's date.
 - No subscription is charged before it starts: on no date do the copies sent by then cost more than
   the subscriptions that have started. If the history already did that, it's made no worse.
-- On its first run, someone who isn't suspended gets every covered issue that's out, outside any
-  suspension and that they lack, oldest first, unless they've run out on its date or a later one,
-  counting this run's copies. If an issue that's out is withheld and no suspension is the reason, they
-  have no more left than their subscriptions that start after it add up to.
-- Each copy but a grace copy costs what the issue counts as, except that the last costs 1 if that
-  makes them run out on the mailing's date or later.
 - Once it has sent anything, running it again changes no account.
-- Otherwise, if the files have no mistake, it's refused just when a later issue has gone out, or when
-  somebody is due an earlier issue that comes after the last mailing. A refusal changes no account,
+- If the files have no mistake, a first run is refused in just two cases: a later issue has gone out,
+  or somebody is due an earlier issue that comes after the last mailing. A refusal changes no account,
   and names the earliest issue that was skipped, if any.
+
+**Proved of the copies that a mailing charges for,** which is all but grace copies:
+
+- Each is of an issue that's in the calendar, dated no later than the mailing, outside any suspension
+  and *covered*. That means that the subscriptions that had started by the issue's date weren't used up
+  by earlier issues. So nothing is charged from before a first start, or from a gap between subscriptions.
+- Once someone has run out, they're sent only issues from the start of a later renewal.
+- On a first run, someone who isn't suspended gets every such issue that they lack, oldest first. The
+  exception is an issue on or after whose date they've run out, counting this run's copies.
+- So if a first run leaves someone without an issue that's out, and no suspension is the reason, they
+  have no more left than they bought with starts after that issue.
+- Each costs one issue, or two for a double. A double costs one if that makes them run out, on the
+  mailing's date or later.
 
 **Proved of the two reports,** as tables of cells:
 
@@ -173,16 +176,17 @@ judge.
 **Proved of a forecast:**
 
 - The latest mailing is the last on record, and the issues to come are the calendar's later ones.
-- The step that takes an account through those issues gives exactly the account that mailing it each
-  one in turn, with `send`'s own code, would.
-- An account's ending is the date of its last charged copy, and it has none just when it has issues
-  left or was never charged.
+- Forecasting one account gives exactly the copies and charges that mailing it the same issues, one
+  after another, would.
+- An account ends on the date that its last charged copy counts as sent. It has no ending just when it
+  has issues left or was never charged.
 
 **Proved of the notices,** given each subscriber's ending:
 
-- If the latest mailing has none, everybody is given just the one that the rules above call for,
-  with their ending and what they've bought. Otherwise nothing is added.
-- No notice is forgotten, and nobody is given one that they have on record unless they've bought more.
+- If the latest mailing has no notices yet, each subscriber is given the one that "Forecasts and
+  notices" calls for, if any, with their ending and what they've bought. Otherwise nothing is added.
+- No notice on record is removed, and nobody is given one that they have on record unless they've
+  bought more.
 - The list has a row for each of that mailing's notices, with its own subscriber's id, name and
   address, and no other.
 
@@ -198,14 +202,15 @@ proved that the check can't be skipped. `remind` checks its new rows of notices.
 
 **Only tested:**
 
-- Reading the files into the calendar, accounts and notices, and finding the mistakes in them. The
-  proofs start from what was read, and know a person only by their id, so someone who's entered under
-  two ids gets two copies.
+- Reading the files into the calendar, accounts and notices, and finding the mistakes in them. That
+  includes the `grace` column, and refusing a past copy whose issue isn't in the calendar, which the
+  proof about a second grace copy relies on.
 - Noticing that a copy on a list, or its whole mailing, has gone from mailings.csv.
 - That `preview` and `send` run the mailing, that `remind` gives the notices, and that each file is
   written, under the right name.
-- That a forecast takes each account through the right issues, that its two tables show the result,
-  and that `send` then refuses none of those issues. Forecasts are compared with the real mailings.
+- That a forecast takes each account through the right issues, that its two tables and the notices
+  get each subscriber's own result, and that `send` then refuses none of those issues. Forecasts are
+  compared with the real mailings.
 - That marking issues for grace leaves the forecast's endings and notices as they were.
 - Turning the reports into CSV or a table on the screen, the counts that are printed, the messages,
   the Check lines and the exit codes.

@@ -43,3 +43,56 @@ one issue from 1 January. Bo bought five, and is due an `early` notice after jan
 
 The open question in NOTES.md behaves as it says: if Ann is suspended on 1 February alone, she gets no
 grace copy with feb or with mar.
+
+## 2027-01-06, a second look
+
+**One bug found.** It stops every command, but loses nothing. I looked where the review above didn't,
+on the built program:
+
+- Issues that take over each other's dates, a lost notices.csv, and erasing someone and reusing their id.
+- Ditto marks, blank or misspelled headings, spreadsheet forms of numbers and dates, and issue names
+  such as #1, -2 and NULL. A lost row was noticed for each of over 1,000 random ids of awkward characters.
+- Odd folder names, links out of the folder, file modes, and a full or closed standard output.
+- 400 runs of `send` and `remind` under real kills or file size limits, which stopped 359. Every rerun
+  left the same files as an unbroken run.
+- 100,000 ids that come and go, a history sent wholly by hand, 600 issues ahead, and five years of a
+  daily. No command took over 22 seconds.
+
+### Bug: every command reports a lost mailing when an unsent issue has an old list's date
+
+**Input.** Ann bought one issue and Bo four, both from 2027-01-01. The calendar has just jan, mistyped
+as 2027-02-01. Send jan. Correct its date to 2027-01-01, add feb dated 2027-02-01, and send feb.
+mailings.csv is never edited, and has both `jan,ann,jan,1` and `jan,bo,jan,1`.
+
+**Right answer.** Feb goes to Bo, as it does if it's dated 2027-02-02. NOTES.md lets a mailed issue's
+date change, and README.md stops only if a list's copy or its whole mailing "has gone from
+mailings.csv". Nothing has gone: the list holds two copies of jan, and they're on record with their mailing.
+
+**What it did.** `send`, `preview`, `forecast` and `remind` all exit with 1, even a rerun of jan:
+
+    mailing: out/mailing-list-2027-02-01.csv lists copies of a mailing that isn't in mailings.csv (issue feb): if they were posted, put their rows back, and otherwise delete that list
+
+They were posted, but putting their rows back is refused, with "subscriber ann has already been sent this
+issue". Changing their `mailing` to feb closes feb, so Bo's copy is held over. Renaming the list to jan's
+new date gets past it, which nothing suggests.
+
+### For the owner to decide
+
+These carry on from the five above, with the same Ann and Bo as in the bug.
+
+6. **Should a cell that swallows other rows be reported?** Add a `note` column to subscriptions.csv, and
+   in a text editor end Ann's row and then Bo's with a ditto mark, `"`. That's valid CSV for one long note,
+   so Bo's purchase vanishes. `send jan` leaves him out, with no warning. In suspensions.csv, the same
+   marks get him mailed and charged while he's suspended. A single mark is reported.
+7. **Should a missing notices.csv be noticed?** Send jan, run `remind`, lose the file, send feb and run
+   `remind`. Bo gets `early` again, though it's on jan's list in out/. Deleting a row is how you ask for
+   that, but here every notice is forgotten, and nothing warns.
+8. **Should a rerun overwrite another issue's list?** Send jan and feb, move every date a month later, and
+   rerun jan. Its list replaces feb's without a word. If Bo's row for feb is then lost, he's sent feb again.
+9. **Should erasing someone reach the lists?** After erasing Ann from the records, her name and address are
+   still in the old mailing and notice lists, which README.md says are "passed over". If her id is given to
+   a newcomer, the old mailing list is reported as having a lost copy.
+10. **Should a heading such as `grace copy` be pointed out?** It counts as a column of your own, so feb goes
+    with no grace copies and no warning. Correcting it afterwards is too late, as feb is on record.
+11. **Should links out of the folder work?** If out/ or subscribers.csv is a link to somewhere else, such as
+    a shared drive, the run exits with 3 and advises editing package.stet. README.md doesn't mention it.

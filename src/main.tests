@@ -1522,3 +1522,57 @@ fn without_column(rows: [Text], column: Int) -> List<Text> {
     cells.join("|")
   })
 }
+
+const first_quarter: List<Text> = ["jan,2027-01-01,1", "feb,2027-02-01,1", "mar,2027-03-01,1"]
+
+// Ann bought one issue and Bo four, and nothing has been sent.
+fn with_ann_and_bo(scene: fn()) {
+  scenarios.run(main, autostart: false, () => {
+    write_magazine(first_quarter, [ann, bo], ["s1,ann,2027-01-01,1", "s2,bo,2027-01-01,4"])
+    scene()
+  })
+}
+
+fn hidden_row(file: Str, line: Int) -> CommandResult {
+  refusal(
+    "{file}, line {line}: a cell has a line break and enough commas to hide a row: "
+      + "remove any ditto marks (\"), or else some of its commas"
+  )
+}
+
+test "ditto marks don't hide a purchase or a suspension" with scenarios {
+  (file, headings, anns, bos) = each(
+    (
+      "subscriptions.csv",
+      "subscription,subscriber,start,issues",
+      "s1,ann,2027-01-01,1",
+      "s2,bo,2027-01-01,4",
+    ),
+    ("suspensions.csv", "subscriber,first_day,last_day", "ann,2027-01-01,", "bo,2027-01-01,"),
+  )
+  with_ann_and_bo(() => {
+    write_rows(file, "{headings},note", ["{anns},\"", "{bos},\""])
+    expect run_command("send mag jan") == hidden_row(file, 2)
+    expect text_of("mailings.csv") == "mailing,subscriber,issue,charged\n"
+  })
+}
+
+test "a note may have a line break and a few commas, or many on one line" with scenarios {
+  with_ann_and_bo(() => {
+    write_rows("subscribers.csv", "subscriber,name,address", [
+      "ann,Ann Reyes,\"Flat 2, 1 Elm St,\nLeeds, LS1\"",
+      bo,
+    ])
+    write_rows("subscriptions.csv", "subscription,subscriber,start,issues,note", [
+      "s1,ann,2027-01-01,1,\"cheque, bank, 12 Dec,\nthanked\"",
+      `s2,bo,2027-01-01,4,"a, b, c, d, e"`,
+    ])
+    expect run_command("send mag jan") == CommandResult {
+      stdout: """
+        Issue jan is recorded as sent: 2 copies (0 back issues) to 2 subscribers.
+        Wrote out/mailing-list-2027-01-01.csv and out/entitlements.csv.
+
+        """,
+    }
+  })
+}

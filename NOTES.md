@@ -22,6 +22,7 @@
 12. Forecasts and notices use up nobody's issues.
 13. A grace copy costs nothing, then or after a renewal.
 14. Nobody gets a second grace copy without being charged for a copy since the first.
+15. Two ditto marks in a column of my own never hide a row.
 
 ## Other rules
 - Ids, issue names, notices, `grace` and headings match whatever their case or the spaces around
@@ -30,6 +31,8 @@
   That includes a blank name or address, a repeated id, a copy that's recorded twice, and a
   history that uses more than was bought. So to cancel a subscription, lower its `issues` no
   further than what's been used.
+- The limit on a cell in a column of my own covers its heading too, and a column with a blank
+  heading. It doesn't apply to the lists in out/.
 - A copy that was sent stays charged as recorded, even if a suspension is later entered over it, the
   start is moved past it, or it drew on a renewal that hadn't started.
 - An issue that goes to nobody isn't recorded and has no list, though the entitlements are written.

@@ -78,6 +78,11 @@ early notices will be late.
 The folder needs the first five, as comma-separated UTF-8, even if some have only their headings.
 Dates are written as 2027-01-31. You can add columns of your own.
 
+A cell in a column of your own can't have both a line break and enough commas to be a row, which is
+the number of headings less one. That's what two ditto marks (") make of the rows between them, so
+it's reported as a mistake, with the line where its row starts. Other line breaks are fine. The
+columns below have no such limit, so don't type ditto marks in a `name`, `address` or `ends_with`.
+
 | File | Columns | |
 |-|-|-|
 | issues.csv | issue, date, counts_as | `counts_as` is 1, or 2 for a double issue. Each issue has its own date. A `grace` column is optional, and holds yes, no or nothing, which means no. |

@@ -25,7 +25,7 @@ pub fn Checker.first_lost_copy(self, list: Sheet) -> ListedCopy? {
     }
 
     if first is none and @is_lost(listed) { first = listed }
-  })
+  }, is_report: true)
 
   first
 }

@@ -13,11 +13,27 @@ fn Sheet.mistake(self, line: Int, message: Str) -> Mistake {
   Mistake { message: "{@name}, line {line}: {message}" }
 }
 
+// Two ditto marks (") in one column are valid CSV for a single cell, which holds all that's between
+// them. That's at least a line break, the end of one row and the start of another.
+fn Sheet.refuse_hidden_row(self, cell: Str, columns: Int, line: Int) {
+  if (cell.has('\n') or cell.has('\r')) and cell.count(",") + 1 >= columns {
+    fail @mistake(
+      line,
+      "a cell has a line break and enough commas to hide a row: "
+        + "remove any ditto marks (\"), or else some of its commas",
+    )
+  }
+}
+
 // Returns a reader that's just past the header, which has every column of `Row` that isn't
 // `optional`.
-fn Sheet.open<Row: csv.Csv>(self, optional: [Str] = []) -> csv.Reader {
+fn Sheet.open<Row: csv.Csv>(self, optional: [Str] = [], is_report: Bool = false) -> csv.Reader {
   text = @bytes.utf8() else fail Mistake { message: "{@name}: save this file as CSV in UTF-8" }
   var reader = csv.named_reader(text, ',')
+  if not is_report {
+    for heading in reader.names { @refuse_hidden_row(heading, reader.names.size, 1) }
+  }
+
   reader.rename_columns(name => unicode.name_key(name))
   for column in csv.column_names<Row>() {
     if optional.has(column) { continue }
@@ -27,17 +43,29 @@ fn Sheet.open<Row: csv.Csv>(self, optional: [Str] = []) -> csv.Reader {
   reader
 }
 
-// Other columns are ignored, and so are the rows of empty cells that spreadsheets leave behind.
-// The file may lack the `optional` columns, whose fields then get their defaults.
+// The rows of empty cells that spreadsheets leave behind are ignored. The file may lack the
+// `optional` columns, whose fields then get their defaults. Columns that `Row` lacks are the
+// manager's own, and may hold anything but a hidden row. In a report that the program wrote, they
+// hold addresses and the like, so they aren't looked at.
 pub fn Sheet.each_row<Row: csv.Csv + Owned>(
   self,
   handle: fn(Row) fails BadRow,
   optional: [Str] = [],
+  is_report: Bool = false,
 ) {
   {
-    var reader = @open<Row>(optional)
+    var reader = @open<Row>(optional, is_report)
+    var own_columns = List<Int>()
+    for at, heading in reader.names {
+      if not is_report and not csv.column_names<Row>().has(heading) { own_columns.push(at) }
+    }
+
     while reader.next() {
       if reader.row.all(cell => cell.is_blank()) { continue }
+      for at in own_columns {
+        @refuse_hidden_row(reader.row[at], reader.names.size, reader.line)
+      }
+
       row = reader.decode<Row>(csv.RecordOptions { allow_missing: optional, trim_cells: true })
       handle(row) catch e { fail @mistake(reader.line, e.message) }
     }

@@ -1655,3 +1655,38 @@ test "an address may have line breaks and any number of commas, even once it's o
     for issue in ["jan", "feb"] { expect run_command("send mag {issue}").exit_code == 0 }
   })
 }
+
+const february_list = "mailing-list-2027-02-01.csv"
+
+// Jan and feb have been sent, and then every date has been moved a month later.
+fn with_dates_moved_on(scene: fn()) {
+  with_ann_and_bo(() => {
+    for issue in ["jan", "feb"] { expect run_command("send mag {issue}").exit_code == 0 }
+    write_rows("issues.csv", "issue,date,counts_as", [
+      "jan,2027-02-01,1", "feb,2027-03-01,1", "mar,2027-04-01,1",
+    ])
+    scene()
+  })
+}
+
+test "a list that another issue's replaces is kept, so its copies aren't sent again"
+    with scenarios {
+  command = each("send mag mar", "send mag feb", "preview mag mar", "forecast mag", "remind mag")
+  with_dates_moved_on(() => {
+    write_file("mag/out/kept-list-2027-02-01-1.csv", text_of("out/{january_list}"))
+    febs = text_of("out/{february_list}")
+    expect run_command("send mag jan") == CommandResult {
+      stdout: """
+        Issue jan was already mailed: 2 copies (0 back issues) to 2 subscribers.
+        Nothing more was deducted. Post this list only once.
+        Wrote out/mailing-list-2027-02-01.csv and out/entitlements.csv.
+        Kept the earlier list as out/kept-list-2027-02-01-2.csv.
+
+        """,
+    }
+
+    expect text_of("out/kept-list-2027-02-01-2.csv") == febs
+    delete_mailing("feb")
+    expect run_command(command) == lost_copy("kept-list-2027-02-01-2.csv", "bo", "feb")
+  })
+}

@@ -103,6 +103,11 @@ in. It also stops at a list whose `subscriber` and `issue` columns can't be read
 rerun its issue to remake it. The rows of every `mailing-list-DATE.csv` are checked, even if no
 issue now has that date.
 
+**`send` keeps a list that it would otherwise lose.** After you change dates, an issue's list can have
+the name of another's. If the new list lacks any of the old one's copies, the old one is first renamed
+`out/kept-list-DATE-N.csv`, with that date's lowest free number, and the run says so. Its rows are
+checked like any list's, but it's never taken for a whole mailing, and a rerun can't remake it.
+
 ## What happens when
 
 Someone has *run out* on a date if the copies sent by then use up all their subscriptions that start
@@ -121,10 +126,10 @@ issue isn't due to someone who has run out on its date or any later one.
 - **Someone is added after an issue was sent.** If their start covers it, it goes with the next one.
 - **You skip an issue.** The command refuses, if anybody is due that issue, until it's been sent.
 - **You sent a mailing by mistake.** If it's the latest and nothing was posted, delete its rows
-  from mailings.csv and its list from out/. Do the same for its notices, if you ran `remind`.
+  from mailings.csv and its list from out/, kept or not. Do the same for its notices, if you ran `remind`.
 - **Someone asks to be erased.** Delete their rows from every file that names them, including
-  notices.csv. Their rows in the lists are then passed over. If a mailing went only to them, delete
-  its list too.
+  notices.csv. Their rows in the lists are then passed over, and cause no list to be kept. If a
+  mailing went only to them, delete its list too.
 
 ## What's proved, and what's tested
 
@@ -210,7 +215,8 @@ proved that the check can't be skipped. `remind` checks its new rows of notices.
 - Reading the files into the calendar, accounts and notices, and finding the mistakes in them. That
   includes the `grace` column, and refusing a past copy whose issue isn't in the calendar, which the
   proof about a second grace copy relies on.
-- Noticing that a copy on a list, or its whole mailing, has gone from mailings.csv.
+- Noticing that a copy on a list, or its whole mailing, has gone from mailings.csv, and keeping a list
+  that would be replaced. Both are tried with dates changed at random.
 - That `preview` and `send` run the mailing, that `remind` gives the notices, and that each file is
   written, under the right name.
 - That a forecast takes each account through the right issues, that its two tables and the notices

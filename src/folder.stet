@@ -77,6 +77,12 @@ pub fn save_report(folder: Path, name: Str, text: Str) -> Text {
   "out/{name}"
 }
 
+// Returns the file's new name within the folder. It fails if that's taken.
+pub fn rename_report(folder: Path, name: Str, new_name: Str) -> Text {
+  io.rename_new("{folder}/out/{name}", "{folder}/out/{new_name}")
+  "out/{new_name}"
+}
+
 // There are none until the first send has made their folder.
 pub fn report_names(folder: Path) -> List<Text> {
   io.list_names("{folder}/out") catch io.Error { reason: :missing | :not_folder, .. } { [] }

@@ -12,7 +12,7 @@ import ./notices { Register }
 import ./records { Records, read_register, text_for_notices, with_new_notices }
 import ./reports
 import ./rules
-import ./sheet { Mistake }
+import ./sheet { Mistake, Sheet }
 
 // Builds a magazine issue's mailing list, and works out what each subscriber is still owed.
 // FOLDER has issues.csv, subscribers.csv, subscriptions.csv, suspensions.csv and mailings.csv.
@@ -34,9 +34,11 @@ claim never uses files except [
   folder.add_to_history,
   folder.add_to_notices,
   folder.save_report,
+  folder.rename_report,
 ]
 
 claim never uses folder.save_report except [save_reports, save_notice_list]
+claim never uses folder.rename_report except [send]
 claim never uses folder.add_to_history except [send]
 claim never uses save_reports except [send]
 claim never uses folder.add_to_notices except [remind]
@@ -57,19 +59,30 @@ fn main() -> u8 {
 
 fn run(command: Command) {
   io.write_stdout(match command {
-    :preview(place, issue) => preview(place.path(), issue)
+    :preview(place, issue) =>
+      without_lock(place.path(), saved => preview(place.path(), saved, issue))
     :send(place, issue) => send(place.path(), issue)
-    :forecast(place) => show_forecast(place.path())
+    :forecast(place) => without_lock(place.path(), saved => show_forecast(place.path(), saved))
     :remind(place) => remind(place.path())
   })
 }
 
-fn preview(place: Path, issue: Str) -> Text {
+// Runs a command that only reads, and passes it the names in out/. Those are read first, since
+// other runs write a record and then its list. A send may also move a list aside meanwhile, which
+// adds a name, so a failure stands only if the names are still the same.
+fn without_lock<E>(place: Path, command: fn([Text]) -> Text fails E) -> Text {
+  loop {
+    saved_reports = folder.report_names(place)
+    return command(saved_reports) catch e {
+      if folder.report_names(place) == saved_reports { fail e }
+      continue
+    }
+  }
+}
+
+fn preview(place: Path, saved_reports: [Text], issue: Str) -> Text {
   claim never uses files except [files.read]
 
-  // A preview takes no lock. A send writes the history and then the list, so look in the other
-  // order.
-  saved_reports = folder.report_names(place)
   var books = folder.read_records(place).read_books()
   check_lists(place, saved_reports, books)
   current = issue_named(books, issue)
@@ -110,11 +123,13 @@ fn send(place: Path, issue: Str) -> Text {
   }
 
   claim if succeeds { save_reports returned _ }
+  claim before save_reports(_, _, date) { keep_earlier_list(mailing: date) returned _ }
 
   _lock = folder.lock(place)
   records = folder.read_records(place)
   var books = records.read_books()
-  check_lists(place, folder.report_names(place), books)
+  saved_reports = folder.report_names(place)
+  check_lists(place, saved_reports, books)
   current = issue_named(books, issue)
   mailing = current.date
   is_rerun = books.is_on_record(mailing)
@@ -123,7 +138,10 @@ fn send(place: Path, issue: Str) -> Text {
   new_rows = if is_rerun { "" } else { records.text_for_mailing(books, mailing) }
   folder.add_to_history(place, records.mailings, new_rows)
 
-  written = save_reports(place, books, mailing) catch e {
+  (kept, written) = {
+    moved = keep_earlier_list(place, saved_reports, books, mailing)
+    (moved, save_reports(place, books, mailing))
+  } catch e {
     if books.is_on_record(mailing) {
       Log.line("mailing: the mailing is on record, so run this command again to get its list")
     }
@@ -140,14 +158,13 @@ fn send(place: Path, issue: Str) -> Text {
     "Issue {issue} has nobody to go to, so nothing was recorded and there's no list."
   }
 
-  "{outcome}\nWrote {written}.\n{checks.after_run(books, current, is_rerun)}"
+  kept_line = if kept is some(name) { "Kept the earlier list as {name}.\n" } else { "" }
+  "{outcome}\nWrote {written}.\n{kept_line}{checks.after_run(books, current, is_rerun)}"
 }
 
-fn show_forecast(place: Path) -> Text {
+fn show_forecast(place: Path, saved_reports: [Text]) -> Text {
   claim never uses files except [files.read]
 
-  // As in `preview`, there's no lock, so the lists are looked for before the history is read.
-  saved_reports = folder.report_names(place)
   records = folder.read_records(place)
   saved_notices = folder.read_notices(place)
   books = records.read_books()
@@ -235,12 +252,24 @@ fn list_date(file_name: Str) -> Date? {
   Date.parse(try rest.strip_suffix(".csv"))
 }
 
+fn kept_list_name(date: Date, number: Int) -> Text { "kept-list-{date}-{number}.csv" }
+
+fn is_kept_list(file_name: Str) -> Bool {
+  rest = file_name.strip_prefix("kept-list-")?.strip_suffix(".csv") else return false
+  (date, some(number)) = rest.cut_last('-') else return false
+  Date.parse(date) is not none and number.to_u64() is not none
+}
+
 // A list is written only from what's on record. So a mailing or a copy that's only on a list shows
 // that the history has lost rows, and that going on would send those copies again. A list of no
 // copies, as earlier versions wrote, shows nothing.
 fn check_lists(place: Path, saved_reports: [Text], books: Books) {
   checker = lists.Checker.new(books)
   for file_name in saved_reports {
+    if is_kept_list(file_name) {
+      check_kept_list(checker, folder.read_report(place, file_name))
+    }
+
     date = list_date(file_name) else continue
     list = folder.read_report(place, file_name)
 
@@ -256,21 +285,50 @@ fn check_lists(place: Path, saved_reports: [Text], books: Books) {
       }
     }
 
-    first_lost = checker.first_lost_copy(list) catch e {
+    findings = checker.look_up(list) catch e {
       its_issue = if issue is some(name) { "issue {name}" } else { "its issue" }
       fail Mistake {
         message: "{e.message} (this list can't be read: deleting it and rerunning {its_issue} remakes it)",
       }
     }
 
-    if first_lost is some(lost) {
-      fail Mistake {
-        message: "{list.name} lists a copy that isn't in mailings.csv "
-          + "(subscriber {lost.subscriber}, issue {lost.issue}): "
-          + "if it was posted, put its row back, and otherwise delete it from that list",
-      }
+    if findings.first_lost is some(lost) { fail lost_copy_on(list, lost) }
+  }
+}
+
+// A kept list's date says nothing of its mailing, and no rerun can remake it.
+fn check_kept_list(checker: lists.Checker, list: Sheet) {
+  findings = checker.look_up(list) catch e {
+    fail Mistake {
+      message: "{e.message} (this list can't be read: "
+        + "mend it, or delete it if all of its copies are in mailings.csv)",
     }
   }
+
+  if findings.first_lost is some(lost) { fail lost_copy_on(list, lost) }
+}
+
+fn lost_copy_on(list: Sheet, lost: lists.ListedCopy) -> Mistake {
+  Mistake {
+    message: "{list.name} lists a copy that isn't in mailings.csv "
+      + "(subscriber {lost.subscriber}, issue {lost.issue}): "
+      + "if it was posted, put its row back, and otherwise delete it from that list",
+  }
+}
+
+// Moves aside the list that this mailing's is about to replace, if it has a copy that's on record
+// with another mailing or with none, and returns its new name. A rename is one step, so a rerun
+// after a crash can't keep it twice.
+fn keep_earlier_list(place: Path, saved_reports: [Text], books: Books, mailing: Date) -> Text? {
+  name = list_name(mailing)
+  if not saved_reports.has(name) or not books.is_on_record(mailing) { return none }
+
+  findings = lists.Checker.new(books).look_up(folder.read_report(place, name))
+  if findings.mailings.all(each => each == mailing) { return none }
+
+  var number = 1
+  while saved_reports.has(kept_list_name(mailing, number)) { number += 1 }
+  folder.rename_report(place, name, kept_list_name(mailing, number))
 }
 
 // Returns the names of the files.

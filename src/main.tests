@@ -1859,3 +1859,30 @@ test "a command that runs while a list is kept acts as if it ran before or after
   command = each("preview mag mar", "forecast mag", "send mag jan")
   with_dates_moved_on(() => check_concurrent(command, "send mag jan"))
 }
+
+// Jan was sent while it had feb's date, and that's been corrected since.
+fn with_jan_corrected(scene: fn()) {
+  with_ann_and_bo(() => {
+    write_rows("issues.csv", "issue,date,counts_as", ["jan,2027-02-01,1"])
+    expect run_command("send mag jan").exit_code == 0
+    write_rows("issues.csv", "issue,date,counts_as", first_quarter)
+    scene()
+  })
+}
+
+test "an issue that has taken over an old list's date isn't called lost" with scenarios {
+  with_jan_corrected(() => {
+    jans = text_of("out/{february_list}")
+    expect run_command("send mag feb") == CommandResult {
+      stdout: """
+        Issue feb is recorded as sent: 1 copy (0 back issues) to 1 subscriber.
+        Wrote out/mailing-list-2027-02-01.csv and out/entitlements.csv.
+        Kept the earlier list as out/kept-list-2027-02-01-1.csv.
+
+        """,
+    }
+
+    expect rows_of(february_list) == ["bo|Bo Lind|22 Mill Rd|feb|current|1"]
+    expect text_of("out/{kept_list}") == jans
+  })
+}

@@ -1886,3 +1886,25 @@ test "an issue that has taken over an old list's date isn't called lost" with sc
     expect text_of("out/{kept_list}") == jans
   })
 }
+
+// No row is ever deleted, so no command may complain of a list. New dates can still put issues out
+// of turn, or a back issue after its mailing.
+fn expect_nothing_to_be_called_lost(turns: [Turn]) {
+  rightful = ["hasn't been mailed yet", "a later issue has gone out", "is later than the mailing"]
+  take_turns(turns, (issue, _) => {
+    for command in ["preview mag {issue}", "forecast mag", "send mag {issue}"] {
+      result = run_command(command)
+      if not rightful.any(reason => result.stderr.contains(reason)) {
+        expect (result.exit_code, result.stderr) == (0, "")
+      }
+    }
+  })
+}
+
+test "in forty runs of changing dates, nothing on record is called lost" with scenarios {
+  expect_nothing_to_be_called_lost(busy_turns(u64(each(0..40))))
+}
+
+test "however dates are changed, nothing on record is called lost" (turns: Turns) with scenarios {
+  expect_nothing_to_be_called_lost(turns)
+}

@@ -16,7 +16,8 @@
 7. A list is written only for a mailing that's on record, and that record is never lost.
 8. Once I've run out, a renewal pays only for issues from its own start, and none is charged before
    it starts.
-9. However I change issues' dates, a copy that's been listed is never sent again.
+9. However I change issues' dates, a copy that's been listed is never sent again, and nothing on
+   record is called lost.
 10. If nothing is edited, the mailings that follow a forecast are exactly as it said.
 11. Nobody gets the same notice again without buying more, and none is listed unless it's on record.
 12. Forecasts and notices use up nobody's issues.
@@ -55,6 +56,8 @@
   its subscriber or issue has left the files. Otherwise, or if the list can't be read, every command
   refuses. A list is any file named mailing-list-DATE.csv, even if no issue now has that date,
   or kept-list-DATE-N.csv.
+- A list that can't be read is never called a lost mailing. If the issue with its date has no mailing
+  on record, the advice is to mend it, since deleting it could get its copies sent again.
 - A list is also kept if one of its copies is now on record as sent by hand, and even if an identical
   one has been kept before. If the run that keeps it then fails, the rerun doesn't mention it.
 - Someone ends with the issue on whose date their last charged copy, past or forecast, counts as

@@ -101,7 +101,8 @@ don't save an old copy over the new one.
 mailings.csv, every command stops and says so. Put the rows back from the list, with `mailing` filled
 in. It also stops at a list whose `subscriber` and `issue` columns can't be read: delete it, and
 rerun its issue to remake it. The rows of every `mailing-list-DATE.csv` are checked, even if no
-issue now has that date.
+issue now has that date. A list is never taken for a whole lost mailing if any of its copies is on
+record with `mailing` filled in, so one issue can take over another's old date.
 
 **`send` keeps a list that it would otherwise lose.** After you change dates, an issue's list can have
 the name of another's. If the new list lacks any of the old one's copies, the old one is first renamed

@@ -261,39 +261,45 @@ fn is_kept_list(file_name: Str) -> Bool {
 }
 
 // A list is written only from what's on record. So a mailing or a copy that's only on a list shows
-// that the history has lost rows, and that going on would send those copies again. A list of no
-// copies, as earlier versions wrote, shows nothing.
+// that the history has lost rows, and that going on would send those copies again.
 fn check_lists(place: Path, saved_reports: [Text], books: Books) {
   checker = lists.Checker.new(books)
   for file_name in saved_reports {
-    if is_kept_list(file_name) {
+    if list_date(file_name) is some(date) {
+      check_mailing_list(checker, folder.read_report(place, file_name), books, date)
+    } else if is_kept_list(file_name) {
       check_kept_list(checker, folder.read_report(place, file_name))
     }
-
-    date = list_date(file_name) else continue
-    list = folder.read_report(place, file_name)
-
-    // No issue has the list's date if that's been changed since. Its rows still have to be on
-    // record.
-    issue = books.calendar.names.get(date)
-    if issue is some(name)
-        and not books.is_on_record(date)
-        and not reports.has_only_headings(list.bytes) {
-      fail Mistake {
-        message: "{list.name} lists copies of a mailing that isn't in mailings.csv (issue {name}): "
-          + "if they were posted, put their rows back, and otherwise delete that list",
-      }
-    }
-
-    findings = checker.look_up(list) catch e {
-      its_issue = if issue is some(name) { "issue {name}" } else { "its issue" }
-      fail Mistake {
-        message: "{e.message} (this list can't be read: deleting it and rerunning {its_issue} remakes it)",
-      }
-    }
-
-    if findings.first_lost is some(lost) { fail lost_copy_on(list, lost) }
   }
+}
+
+// Dates can change, so the list may be another issue's than the one that has its date today, if any
+// does. A list of no copies, as earlier versions wrote, shows nothing.
+fn check_mailing_list(checker: lists.Checker, list: Sheet, books: Books, date: Date) {
+  issue = books.calendar.names.get(date)
+  its_issue = if issue is some(name) { "issue {name}" } else { "its issue" }
+  may_be_lost =
+    issue is not none and not books.is_on_record(date) and not reports.has_only_headings(list.bytes)
+  lost_mailing = "lists copies of a mailing that isn't in mailings.csv ({its_issue})"
+
+  findings = checker.look_up(list) catch e {
+    advice = if may_be_lost {
+      "mend it, to show whether it {lost_mailing}"
+    } else {
+      "deleting it and rerunning {its_issue} remakes it"
+    }
+
+    fail Mistake { message: "{e.message} (this list can't be read: {advice})" }
+  }
+
+  if may_be_lost and findings.mailings.all(mailing => mailing is none) {
+    fail Mistake {
+      message: "{list.name} {lost_mailing}: "
+        + "if they were posted, put their rows back, and otherwise delete that list",
+    }
+  }
+
+  if findings.first_lost is some(lost) { fail lost_copy_on(list, lost) }
 }
 
 // A kept list's date says nothing of its mailing, and no rerun can remake it.

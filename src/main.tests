@@ -1908,3 +1908,38 @@ test "in forty runs of changing dates, nothing on record is called lost" with sc
 test "however dates are changed, nothing on record is called lost" (turns: Turns) with scenarios {
   expect_nothing_to_be_called_lost(turns)
 }
+
+test "one copy with a mailing shows that a list's isn't lost, and its rows are still checked"
+    with scenarios {
+  (rows, expected) = each(
+    ("jan,bo,jan,1", lost_copy(february_list, "ann", "jan")),
+    ("mar,ann,jan,1", lost_copy(february_list, "bo", "jan")),
+    (",ann,jan,1\n,bo,jan,1", lost_mailing("feb", february_list)),
+    ("", lost_mailing("feb", february_list)),
+  )
+  with_jan_corrected(() => {
+    write_rows("mailings.csv", "mailing,subscriber,issue,charged", [rows])
+    expect run_command("send mag feb") == expected
+  })
+}
+
+test "a list that can't be read, on an unsent issue's date, is neither called lost nor let go"
+    with scenarios {
+  with_jan_corrected(() => {
+    add_line("out/{february_list}", "bo,Bo,Ely,,current,1")
+    expect run_command("send mag feb") == refusal(
+      "out/{february_list}, line 4: the subscriber or the issue is blank (this list can't be read: "
+        + "mend it, to show whether it lists copies of a mailing that isn't in mailings.csv (issue feb))"
+    )
+  })
+}
+
+test "whatever fails, a first run that keeps a list is finished by a rerun" with scenarios {
+  with_jan_corrected(() => check_all_or_nothing("send mag feb", reads: ["preview mag feb"]))
+}
+
+test "a preview or a forecast doesn't take a list that's just been replaced for a lost mailing"
+    with scenarios {
+  command = each("preview mag feb", "forecast mag")
+  with_jan_corrected(() => check_concurrent(command, "send mag feb"))
+}

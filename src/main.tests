@@ -1943,3 +1943,52 @@ test "a preview or a forecast doesn't take a list that's just been replaced for 
   command = each("preview mag feb", "forecast mag")
   with_jan_corrected(() => check_concurrent(command, "send mag feb"))
 }
+
+test "changing a date doesn't give a second grace copy" with scenarios {
+  with_ann_and_bo(() => {
+    write_rows("issues.csv", "issue,date,counts_as,grace", [
+      "jan,2027-02-10,1,", "feb,2027-02-01,1,yes", "mar,2027-03-01,1,yes",
+    ])
+    add_line("mailings.csv", "jan,ann,jan,1\njan,bo,jan,1\nfeb,ann,feb,0\nfeb,bo,feb,1")
+    expect run_command("preview mag mar") == CommandResult {
+      stdout: """
+        Issue mar would send 1 copy (0 back issues) to 1 subscriber. Nothing was changed.
+
+        subscriber  name     address     issue  kind     charged
+        bo          Bo Lind  22 Mill Rd  mar    current  1
+
+        subscriber  name       bought  used  remaining
+        ann         Ann Reyes  1       1     0
+        bo          Bo Lind    4       3     1
+
+        """,
+    }
+
+    expect forecast_tables().0 == ["mar|2027-03-01|1|0|0"]
+  })
+}
+
+test "a charge below a grace copy allows another" with scenarios {
+  with_ann_and_bo(() => {
+    write_rows("issues.csv", "issue,date,counts_as,grace", [
+      "jan,2027-01-01,1,", "feb,2027-02-01,1,yes", "mar,2027-03-01,1,", "apr,2027-04-01,1,yes",
+    ])
+    add_line("subscriptions.csv", "s3,ann,2027-03-01,1")
+    add_line("mailings.csv", "jan,ann,jan,1\njan,bo,jan,1\nfeb,ann,feb,0\nfeb,bo,feb,1")
+    add_line("mailings.csv", "mar,ann,mar,1\nmar,bo,mar,1")
+    expect run_command("preview mag apr") == CommandResult {
+      stdout: """
+        Issue apr would send 2 copies (0 back issues) to 2 subscribers. Nothing was changed.
+
+        subscriber  name       address     issue  kind     charged
+        ann         Ann Reyes  1 Elm St    apr    current  0
+        bo          Bo Lind    22 Mill Rd  apr    current  1
+
+        subscriber  name       bought  used  remaining
+        ann         Ann Reyes  2       2     0
+        bo          Bo Lind    4       4     0
+
+        """,
+    }
+  })
+}

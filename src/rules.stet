@@ -203,6 +203,17 @@ pub spec fn gives_no_second_grace(
   }
 }
 
+// The same harm by the order in which my copies were recorded, which no change of dates can alter.
+pub spec fn charges_between_grace_copies(before: Account, after: Account) -> Bool {
+  every i in before.received.size..after.received.size {
+    after.received[i].charged > 0 or every j, first in before.received {
+      if first.charged == 0 and first.mailing == first.issue.date {
+        any k in j + 1..before.received.size { before.received[k].charged > 0 }
+      }
+    }
+  }
+}
+
 // On a mailing's first run, the copies that are marked with its date are just those that it adds.
 pub spec fn marks_the_new_copies(before: Account, after: Account, mailing: Date) -> Bool {
   if every delivery in before.received { delivery.mailing != mailing } {
@@ -222,6 +233,7 @@ pub spec fn does_no_wrong(
     and charges_nothing_early(before, after)
     and costs_nothing_after_running_out(before, after, mailing)
     and gives_no_second_grace(before, after, calendar, mailing)
+    and charges_between_grace_copies(before, after)
     and ((gets_grace_copy(before, calendar, mailing)
         and sends_just_a_grace_copy(before, after, calendar, mailing))
       or (sends_only_what_is_owed(before, after, calendar, mailing)

@@ -1,9 +1,7 @@
 # Notes
 
 ## Open questions
-- **Should a grace copy go to someone who's suspended, already has that issue, or has had every
-  start moved past it?** The ticket says "everyone who has run out", but rules 4, 1 and 5 forbid
-  these, and it doesn't name them. So they get none, then or later.
+None.
 
 ## Rules that must always hold
 1. Nobody gets the same issue twice, whichever subscription it first went out under.
@@ -22,7 +20,8 @@
 11. Nobody gets the same notice again without buying more, and none is listed unless it's on record.
 12. Forecasts and notices use up nobody's issues.
 13. A grace copy costs nothing, then or after a renewal.
-14. Nobody gets a second grace copy without being charged for a copy since the first.
+14. Nobody gets a second grace copy without being charged for a copy since the first, however dates
+    are changed.
 15. Two ditto marks in a column of my own never hide a row.
 
 ## Other rules
@@ -70,7 +69,7 @@
 - Deleting a notice's row asks for it again, since the lists of notices in out/ aren't read back. A
   notice counts as given even if its issue has no mailing on record.
 - The clock is never read. A mailing counts as happening on its issue's date, even if that's changed
-  later, and "since" in rule 14 goes by those dates.
+  later. But "since" in rule 14 goes by the order of the rows in mailings.csv.
 - In the files in out/, a cell that a spreadsheet would run as a formula gets a ' in front. One
   such as 007 or 1/2 doesn't, though a spreadsheet may turn it into a number or a date.
 - A `send` or a `remind` waits for any other that's running in the same folder.

@@ -28,6 +28,11 @@ whose last charged copy counts as sent on the date of the issue just before it. 
 whose renewal starts later. It leaves out anyone who's suspended on its date, already has the issue,
 or has no subscription that starts by then.
 
+It also leaves out anyone who has a grace copy in mailings.csv with no charged row of theirs below it,
+so changing dates can't give them a second. For this, a grace copy is any row whose `charged` is 0 and
+whose `mailing` is its own `issue`. **Reordering those rows can cost or allow a grace copy,** so don't
+save mailings.csv sorted.
+
 The copy is `current` with `charged` 0, even for a double issue, and stays free if a renewal is moved
 back over it. It's previewed, recorded, listed, counted and forecast like any other, and doesn't move
 the issue that anyone ends with. Nobody is *due* one, so it never goes as a back issue, doesn't stop
@@ -138,8 +143,8 @@ The rules are written out in src/rules.stet and src/notice_rules.stet, apart fro
 judge.
 
 The proofs start from the files as they're read today. They know a person only by their id, so someone
-who's entered under two ids gets two copies. They go by today's dates, so redating mailed issues into
-another order can allow a second grace copy. And they know nothing of a row that's been deleted.
+who's entered under two ids gets two copies. They go by today's dates and today's order of rows,
+and know nothing of a row that's been deleted.
 
 **Proved of every account,** for any subscriptions, suspensions and history:
 
@@ -156,7 +161,9 @@ another order can allow a second grace copy. And they know nothing of a row that
   charged 0. Nobody else is sent a free copy.
 - Someone who has run out on its date is charged nothing. So a grace copy doesn't change what they
   have left, the issues that they're due or the date of their last charge.
-- Nobody gets a second grace copy unless a charged copy counts as sent on or after the first one's date.
+- Whatever the dates, nobody gets a grace copy unless each one that they've had has a charged row of
+  theirs below it. If that one's issue is the earlier, a charged copy also counts as sent on or after
+  its date.
 - No subscription is charged before it starts: on no date do the copies sent by then cost more than
   the subscriptions that have started. If the history already did that, it's made no worse.
 - Once it has sent anything, running it again changes no account.
@@ -214,8 +221,8 @@ proved that the check can't be skipped. `remind` checks its new rows of notices.
 **Only tested:**
 
 - Reading the files into the calendar, accounts and notices, and finding the mistakes in them. That
-  includes the `grace` column, and refusing a past copy whose issue isn't in the calendar, which the
-  proof about a second grace copy relies on.
+  includes the `grace` column and ditto marks. It also includes keeping the rows' order and refusing a
+  past copy whose issue isn't in the calendar, which the proofs about a second grace copy rely on.
 - Noticing that a copy on a list, or its whole mailing, has gone from mailings.csv, and keeping a list
   that would be replaced. Both are tried with dates changed at random.
 - That `preview` and `send` run the mailing, that `remind` gives the notices, and that each file is

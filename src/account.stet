@@ -223,7 +223,16 @@ fn Account.grace_issue(self, calendar: [Issue], mailing: Date) -> Issue? {
 
   // Even a free copy isn't sent twice, or from before the first start.
   if @has_received(issue) or started.is_empty() { return none }
+  if @is_uncharged_since_grace() { return none }
   issue
+}
+
+// This goes by the order of the history's rows, since issues' dates can be changed.
+fn Account.is_uncharged_since_grace(self) -> Bool {
+  claim result == rules.is_uncharged_since_grace(self)
+
+  latest = @received.find_last_where(each => each.charged > 0 or each.mailing == each.issue.date)
+  latest is some(at) and @received[at].charged == 0
 }
 
 fn Account.send_grace_copy(edit self, issue: Issue) {

@@ -225,3 +225,18 @@ test "there's no grace copy from before the first start, if that's been moved la
   account.record(sent(1, 1))
   expect account.mail_month(2, has_grace: true) == []
 }
+
+test "only a free row with its own mailing, and no charge below it, stops a grace copy" {
+  free = sent(1, 0)
+  (above, below, is_sent) = each(
+    (sent(3, 1), free, false),
+    (free, sent(3, 1), true),
+    (sent(3, 1), Delivery { ..free, mailing: none }, true),
+    (sent(3, 1), Delivery { ..free, mailing: day(3, 15) }, true),
+  )
+  var account = account_with([(1, 1)])
+  account.record(above)
+  account.record(below)
+  account.record(Delivery { issue: issue_of(2), mailing: none, charged: 0 })
+  expect account.mail_month(4, has_grace: true).has(4) == is_sent
+}

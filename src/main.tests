@@ -1992,3 +1992,21 @@ test "a charge below a grace copy allows another" with scenarios {
     }
   })
 }
+
+test "in forty runs of changing dates, Ann's one purchase brings at most one grace copy"
+    with scenarios {
+  var runs_with_grace = 0
+  for seed in 0..40 {
+    var free_copies = 0
+    take_turns(busy_turns(u64(seed)), (issue, _) => {
+      _ = run_command("send mag {issue}")
+      free_copies =
+        csv.rows(text_of("mailings.csv"), ',').count(row => row[1] == "ann" and row[3] == "0")
+    })
+
+    expect free_copies <= 1
+    runs_with_grace += free_copies
+  }
+
+  expect runs_with_grace >= 10
+}

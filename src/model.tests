@@ -235,12 +235,24 @@ fn Model.last_charged(self, reader: Reader) -> Month? {
   none
 }
 
+// The history has a grace copy of the reader's with no charged row of theirs below it.
+fn Model.has_unpaid_grace(self, reader: Reader) -> Bool {
+  var is_unpaid = false
+  for each in @sent.filter(each => each.reader == reader) {
+    if each.charged == 0 and each.mailing == each.month { is_unpaid = true }
+    if each.charged > 0 { is_unpaid = false }
+  }
+
+  is_unpaid
+}
+
 fn Model.should_get_grace(self, reader: Reader, now: Month) -> Bool {
   @marked.get(now) == true
     and @has_run_out(reader, issue_day(now))
     and @last_charged(reader) is some(last)
     and last + 1 == now
     and not @has(reader, now)
+    and not @has_unpaid_grace(reader)
     and @bought.any(each => each.reader == reader and each.start <= issue_day(now))
 }
 

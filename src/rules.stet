@@ -138,6 +138,7 @@ pub spec fn sends_oldest_first(before: Account, after: Account, calendar: [Issue
 
 // The issue with this date is marked for grace, I've run out on its date, and I was last charged on
 // the date of the issue before. I'm not suspended, I don't have it yet, and I had a start by then.
+// Each grace copy that I've had has a charged row below it.
 pub spec fn gets_grace_copy(account: Account, calendar: [Issue], mailing: Date) -> Bool {
   (any i in 1..calendar.size {
     calendar[i].date == mailing
@@ -147,7 +148,16 @@ pub spec fn gets_grace_copy(account: Account, calendar: [Issue], mailing: Date) 
     and has_run_out(account, mailing)
     and not is_away(account, mailing)
     and not has_issue(account, mailing)
+    and not is_uncharged_since_grace(account)
     and any subscription in account.subscriptions { subscription.start <= mailing }
+}
+
+pub spec fn is_uncharged_since_grace(account: Account) -> Bool {
+  any i, delivery in account.received {
+    delivery.charged == 0
+      and delivery.mailing == delivery.issue.date
+      and every j in i + 1..account.received.size { account.received[j].charged == 0 }
+  }
 }
 
 // My only new copy is of the mailing's own issue, and it's free.

@@ -2010,3 +2010,28 @@ test "in forty runs of changing dates, Ann's one purchase brings at most one gra
 
   expect runs_with_grace >= 10
 }
+
+fn lost_notices(list: Str) -> CommandResult {
+  refusal(
+    "notices.csv is missing, but out/{list} lists notices that were given: restore notices.csv, "
+      + "or create it with only its headings ({notice_headings}) to start afresh"
+  )
+}
+
+test "a lost notices.csv doesn't repeat the notices, unless it's started afresh" with scenarios {
+  command = each("remind mag", "forecast mag")
+  with_ann_and_bo(() => {
+    add_line("issues.csv", "apr,2027-04-01,1\nmay,2027-05-01,1")
+    for first in ["send mag jan", "remind mag"] { expect run_command(first).exit_code == 0 }
+    scenarios.remove_file("mag/notices.csv")
+    for next in ["preview mag feb", "send mag feb"] { expect run_command(next).exit_code == 0 }
+
+    expect run_command(command) == lost_notices("notices-2027-01-01.csv")
+    expect read_file("mag/notices.csv") is none
+    expect read_file("mag/out/notices-2027-02-01.csv") is none
+
+    write_rows("notices.csv", notice_headings, [])
+    expect run_command("remind mag").stdout.lines()[0]
+      == "Recorded 2 notices after issue feb: 1 early, 0 final, 1 lapsed."
+  })
+}

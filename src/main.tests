@@ -997,7 +997,20 @@ fn play_year_ahead(steps: [(Month, Step)]) {
     for month in 1..=now { magazine.mail(month) }
     expect_forecast(magazine)
     if now % 3 != 0 { expect_remind(edit magazine) }
+    expect_to_miss_the_notices(magazine, if now % 2 == 0 { "remind" } else { "forecast" })
   }
+}
+
+// Once any notice has been given, the command can't go on without notices.csv. It's then put back.
+fn expect_to_miss_the_notices(magazine: Model, command: Str) {
+  saved = magazine.notice_file() else return
+  first = saved.lines()[1].cut(',').0.to_int() else panic("the model names issues by month")
+  earliest = "notices-{model.date_of(model.issue_day(Month(first)))}.csv"
+
+  scenarios.remove_file("mag/notices.csv")
+  expect run_command("{command} mag") == lost_notices(earliest)
+  expect read_file("mag/notices.csv") is none
+  write_file("mag/notices.csv", saved)
 }
 
 fn write_files_of(magazine: Model) {

@@ -66,8 +66,9 @@ None.
   date, has bought issues that start after it, or has had that notice with as many bought or more.
 - One row in notices.csv closes that mailing's notices. A rerun lists the same ones with `ends_with`
   as recorded, in today's order of subscribers, and `forecast` shows those too.
-- Deleting a notice's row asks for it again, since the lists of notices in out/ aren't read back. A
-  notice counts as given even if its issue has no mailing on record.
+- Deleting a notice's row asks for it again, since the lists of notices in out/ aren't read back: only
+  their names show that notices.csv has been lost. A notice counts as given even if its issue has no
+  mailing on record.
 - The clock is never read. A mailing counts as happening on its issue's date, even if that's changed
   later. But "since" in rule 14 goes by the order of the rows in mailings.csv.
 - In the files in out/, a cell that a spreadsheet would run as a formula gets a ' in front. One

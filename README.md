@@ -64,6 +64,9 @@ It adds the notices to notices.csv, and then writes `out/notices-DATE.csv`. If n
 nothing. Once a mailing has notices, running it again lists the same ones, with today's names and
 addresses. Do that after a crash, and before the next `send`, since it only lists the latest mailing's.
 
+If notices.csv is missing and out/ has any `notices-DATE.csv`, `remind` and `forecast` stop and name the
+earliest. Restore notices.csv, or create it with only its headings to start afresh.
+
 ## Check lines
 
 `preview` and `send` end with a `Check:` line for each of these. They change no file or exit code.
@@ -225,6 +228,7 @@ proved that the check can't be skipped. `remind` checks its new rows of notices.
   past copy whose issue isn't in the calendar, which the proofs about a second grace copy rely on.
 - Noticing that a copy on a list, or its whole mailing, has gone from mailings.csv, and keeping a list
   that would be replaced. Both are tried with dates changed at random.
+- Noticing that notices.csv has been lost.
 - That `preview` and `send` run the mailing, that `remind` gives the notices, and that each file is
   written, under the right name.
 - That a forecast takes each account through the right issues, that its two tables and the notices

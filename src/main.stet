@@ -9,7 +9,7 @@ import ./folder
 import ./forecast { Forecast }
 import ./lists
 import ./notices { Register }
-import ./records { Records, read_register, text_for_notices, with_new_notices }
+import ./records { Records, notice_header, read_register, text_for_notices, with_new_notices }
 import ./reports
 import ./rules
 import ./sheet { Mistake, Sheet }
@@ -170,6 +170,7 @@ fn show_forecast(place: Path, saved_reports: [Text]) -> Text {
   books = records.read_books()
   var register = read_register(saved_notices, books)
   check_lists(place, saved_reports, books)
+  check_notice_lists(saved_reports, saved_notices)
   ahead = Forecast.new(books)
   register.remind(books, ahead)
 
@@ -185,6 +186,7 @@ fn remind(place: Path) -> Text {
   claim before folder.read_records(_) { folder.lock returned _ }
   claim before folder.read_notices(_) { folder.lock returned _ }
   claim before folder.add_to_notices(_, _, _) { check_lists returned _ }
+  claim before folder.add_to_notices(_, saved, _) { check_notice_lists(_, saved) returned _ }
 
   // The list is of the latest mailing, from just the notices that are now on disk.
   claim before save_notice_list(_, books, _, date) { books.latest_mailing() == date }
@@ -203,7 +205,9 @@ fn remind(place: Path) -> Text {
   saved_notices = folder.read_notices(place)
   books = records.read_books()
   var register = read_register(saved_notices, books)
-  check_lists(place, folder.report_names(place), books)
+  saved_reports = folder.report_names(place)
+  check_lists(place, saved_reports, books)
+  check_notice_lists(saved_reports, saved_notices)
   ahead = Forecast.new(books)
   mailing = ahead.latest_mailing
     else fail Mistake { message: "there's no mailing in mailings.csv yet: send an issue first" }
@@ -243,12 +247,24 @@ fn save_notice_list(place: Path, books: Books, register: Register, mailing: Date
   folder.save_report(place, "notices-{mailing}.csv", list)
 }
 
+// Notices are listed only once they're in notices.csv. So a list shows that a missing file has been
+// lost, and that going on would give its notices again.
+fn check_notice_lists(saved_reports: [Text], saved_notices: Sheet?) {
+  if saved_notices is not none { return }
+  earliest = saved_reports.filter_map(name => list_date("notices-", name)).min() else return
+  fail Mistake {
+    message: "notices.csv is missing, but out/notices-{earliest}.csv lists notices that were given: "
+      + "restore notices.csv, or create it with only its headings ({notice_header()}) "
+      + "to start afresh",
+  }
+}
+
 // A list is named by its date, since an issue's name, such as 44/45, may not suit a file.
 fn list_name(mailing: Date) -> Text { "mailing-list-{mailing}.csv" }
 
-// Returns none for a file that isn't a mailing list.
-fn list_date(file_name: Str) -> Date? {
-  rest = try file_name.strip_prefix("mailing-list-")
+// Returns none unless the file's name is the prefix and then DATE.csv.
+fn list_date(prefix: Str, file_name: Str) -> Date? {
+  rest = try file_name.strip_prefix(prefix)
   Date.parse(try rest.strip_suffix(".csv"))
 }
 
@@ -265,7 +281,7 @@ fn is_kept_list(file_name: Str) -> Bool {
 fn check_lists(place: Path, saved_reports: [Text], books: Books) {
   checker = lists.Checker.new(books)
   for file_name in saved_reports {
-    if list_date(file_name) is some(date) {
+    if list_date("mailing-list-", file_name) is some(date) {
       check_mailing_list(checker, folder.read_report(place, file_name), books, date)
     } else if is_kept_list(file_name) {
       check_kept_list(checker, folder.read_report(place, file_name))

@@ -2048,3 +2048,17 @@ test "a lost notices.csv doesn't repeat the notices, unless it's started afresh"
       == "Recorded 2 notices after issue feb: 1 early, 0 final, 1 lapsed."
   })
 }
+
+test "any list of notices shows that notices.csv is lost, and no other file does" with scenarios {
+  with_ann_and_bo(() => {
+    for name in ["notices-old.csv", "notices-2026-01-01.csv.bak", "notices-2026-02-30.csv"] {
+      write_file("mag/out/{name}", "not a list")
+    }
+
+    expect run_command("forecast mag").exit_code == 0
+
+    // No issue has either date, and there's no mailing.
+    for date in ["2030-01-01", "2026-12-31"] { write_file("mag/out/notices-{date}.csv", "") }
+    expect run_command(each("remind mag", "forecast mag")) == lost_notices("notices-2026-12-31.csv")
+  })
+}

@@ -121,6 +121,8 @@ pub fn read_register(saved: Sheet?, books: Books) -> Register {
   register
 }
 
+pub fn notice_header() -> Text { csv.column_names<NoticeRow>().join(",") }
+
 // Returns the text to add to notices.csv, once the register that was read from it has been given
 // this mailing's notices. As with a mailing, it's read back first.
 pub fn text_for_notices(saved: Sheet?, books: Books, register: Register, mailing: Date) -> Text {
@@ -140,7 +142,7 @@ pub fn text_for_notices(saved: Sheet?, books: Books, register: Register, mailing
     })
   }
 
-  headings = if saved is none { "{csv.column_names<NoticeRow>().join(",")}\n" } else { "" }
+  headings = if saved is none { "{notice_header()}\n" } else { "" }
   text = headings + with_new_notices(saved, headings).text_to_append<NoticeRow>(rows)
   read_back = read_register(with_new_notices(saved, text), books) catch _ {
     panic("the new notices can't be read back")

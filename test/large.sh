@@ -39,9 +39,16 @@ test "$(wc -l < out/mailing-list-2026-12-01.csv)" -eq 20001
 test "$(grep -c ',130,110,20' out/entitlements.csv)" -eq 9000
 test "$(grep -c ',130,120,10' out/entitlements.csv)" -eq 1000
 
+# Issues 118 and 119 swap dates, so 118's list replaces that of 119, which is kept and still checked.
+cp out/mailing-list-2026-11-01.csv ../list-of-119.csv
+sed 's/^118,2026-10/118,2026-11/; s/^119,2026-11/119,2026-10/' issues.csv > ../swapped.csv
+mv ../swapped.csv issues.csv
+"$PROGRAM" send . 118 | grep -q '^Kept the earlier list as out/kept-list-2026-11-01-1.csv'
+cmp ../list-of-119.csv out/kept-list-2026-11-01-1.csv
+
 grep -v '^119,r10000,' mailings.csv > ../fewer.csv
 mv ../fewer.csv mailings.csv
 status=0
 "$PROGRAM" send . 120 2> ../refusal.txt || status=$?
 test "$status" -eq 1
-grep -q '2026-11-01.csv lists a copy .*(subscriber r10000, issue 119)' ../refusal.txt
+grep -q 'kept-list-2026-11-01-1.csv lists a copy .*(subscriber r10000, issue 119)' ../refusal.txt

@@ -55,6 +55,8 @@ None.
   its subscriber or issue has left the files. Otherwise, or if the list can't be read, every command
   refuses. A list is any file named mailing-list-DATE.csv, even if no issue now has that date,
   or kept-list-DATE-N.csv.
+- A list on an unsent issue's date counts as a lost mailing if its copies are on record only as sent by
+  hand, since their mailing isn't on record.
 - A list that can't be read is never called a lost mailing. If the issue with its date has no mailing
   on record, the advice is to mend it, since deleting it could get its copies sent again.
 - A list is also kept if one of its copies is now on record as sent by hand, and even if an identical
@@ -73,4 +75,5 @@ None.
   later. But "since" in rule 14 goes by the order of the rows in mailings.csv.
 - In the files in out/, a cell that a spreadsheet would run as a formula gets a ' in front. One
   such as 007 or 1/2 doesn't, though a spreadsheet may turn it into a number or a date.
+- A file or out/ that's a link to somewhere outside the folder is refused, with exit code 3.
 - A `send` or a `remind` waits for any other that's running in the same folder.

@@ -165,8 +165,7 @@ and know nothing of a row that's been deleted.
 - Someone who has run out on its date is charged nothing. So a grace copy doesn't change what they
   have left, the issues that they're due or the date of their last charge.
 - Whatever the dates, nobody gets a grace copy unless each one that they've had has a charged row of
-  theirs below it. If that one's issue is the earlier, a charged copy also counts as sent on or after
-  its date.
+  theirs below it. For each of an earlier issue, a charged copy also counts as sent on or after its date.
 - No subscription is charged before it starts: on no date do the copies sent by then cost more than
   the subscriptions that have started. If the history already did that, it's made no worse.
 - Once it has sent anything, running it again changes no account.

@@ -1,5 +1,8 @@
 # Reviews
 
+Nothing below is still open. The bug and questions 1, 6, 7 and 8 have been mended, and the owner has
+settled the other questions as they stand.
+
 ## 2027-01-06, after grace copies
 
 **No bug found.** This was all tried on the built program:

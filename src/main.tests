@@ -1,4 +1,4 @@
-// These tests run the real main on a simulated machine, with the example's files in mag/.
+// These tests run the real main on a simulated machine, with a magazine's files in mag/.
 import csv
 import random
 import server/scenarios {
@@ -7,10 +7,13 @@ import server/scenarios {
 
 import ./model { Model, Month, Step }
 
+// The machine's disk starts empty.
+fn with_machine(scene: fn()) { scenarios.run(main, autostart: false, scene) }
+
 const example = embed "../example/"
 
 fn with_example(scene: fn()) {
-  scenarios.run(main, autostart: false, () => {
+  with_machine(() => {
     for (name, bytes) in example { write_file("mag/{name}", bytes) }
     scene()
   })
@@ -291,7 +294,7 @@ fn write_rows(name: Str, headings: Str, rows: [Text]) {
 
 test "a renewal after running out doesn't pay for the old subscription's back issues"
     with scenarios {
-  scenarios.run(main, autostart: false, () => {
+  with_machine(() => {
     write_magazine(monthly(9), [ann], ["S1,ann,2026-01-01,4", "S2,ann,2026-08-15,6"], mailings: [
       "4,ann,4,1", "5,ann,5,1", "6,ann,6,1", "7,ann,1,1",
     ])
@@ -312,7 +315,7 @@ test "a renewal after running out doesn't pay for the old subscription's back is
 
 test "an early renewal pays for back issues, and a late one only once it's moved back"
     with scenarios {
-  scenarios.run(main, autostart: false, () => {
+  with_machine(() => {
     write_magazine(
       monthly(7),
       [ann, bo, cy],
@@ -351,7 +354,7 @@ test "an early renewal pays for back issues, and a late one only once it's moved
 }
 
 test "a renewal pays for half of a double issue only if it has started" with scenarios {
-  scenarios.run(main, autostart: false, () => {
+  with_machine(() => {
     write_magazine(
       with_a_double,
       [ann, bo],
@@ -380,7 +383,7 @@ const list_headings = "\u{feff}subscriber,name,address,issue,kind,charged\r\n"
 
 // Issue 1 was posted to Ann and Bo, but only Ann's copy is in the history.
 fn with_bo_unrecorded(scene: fn()) {
-  scenarios.run(main, autostart: false, () => {
+  with_machine(() => {
     write_magazine(monthly(2), [ann, bo], ["S1,ann,2026-01-01,6", "S2,bo,2026-01-01,6"], mailings: [
       "1,ann,1,1",
     ])
@@ -519,7 +522,7 @@ test "other files in out/ aren't taken for mailing lists" with scenarios {
 
 test "a first run names whoever misses the issue because their renewal starts later"
     with scenarios {
-  scenarios.run(main, autostart: false, () => {
+  with_machine(() => {
     write_magazine(
       with_a_double,
       [ann, bo, cy, "di,Di Patel,40 High St"],
@@ -549,7 +552,7 @@ test "a first run names whoever misses the issue because their renewal starts la
 }
 
 test "an issue that one typed row has closed says how many are still due it" with scenarios {
-  scenarios.run(main, autostart: false, () => {
+  with_machine(() => {
     write_magazine(
       monthly(2),
       [ann, bo, cy],
@@ -570,7 +573,7 @@ test "an issue that one typed row has closed says how many are still due it" wit
 }
 
 test "one person under two ids gets both copies, and a Check" with scenarios {
-  scenarios.run(main, autostart: false, () => {
+  with_machine(() => {
     write_magazine(
       monthly(1),
       [ann, "bo,Bo Reyes,1 Elm St", "ann2,ANN REYES,1 elm st"],
@@ -590,7 +593,7 @@ test "one person under two ids gets both copies, and a Check" with scenarios {
 
 test "repeated people come last, in the file's order, each with their first id" with scenarios {
   command = each("send", "preview")
-  scenarios.run(main, autostart: false, () => {
+  with_machine(() => {
     write_magazine(
       monthly(3),
       [
@@ -624,7 +627,7 @@ test "repeated people come last, in the file's order, each with their first id" 
 
 test "a Check stays on one line whatever an id holds" with scenarios {
   id = "\"a{each("\n", "\r", "\u{b}", "\u{1b}", "\u{85}", "\u{2028}", "\u{2029}")}b\""
-  scenarios.run(main, autostart: false, () => {
+  with_machine(() => {
     write_magazine(monthly(1), ["{id},Ann,Ashby"], ["S1,{id},2026-01-01,0", "S2,{id},2026-02-01,6"])
     expect run_command("send mag 1").stdout.lines()[2..] == [
       "",
@@ -635,18 +638,16 @@ test "a Check stays on one line whatever an id holds" with scenarios {
 
 test "a year of edits and mailings matches a plain model" (steps: List<(Month, Step)>)
     with scenarios {
-  scenarios.run(main, autostart: false, () => play_year(steps))
+  with_machine(() => play_year(steps))
 }
 
 // A quick run may give the test above only a few short lists, but it always plays all of these.
 test "forty busy years match the model" with scenarios {
-  for seed in 0..40 {
-    scenarios.run(main, autostart: false, () => play_year(model.busy_year(u64(seed))))
-  }
+  for seed in 0..40 { with_machine(() => play_year(model.busy_year(u64(seed)))) }
 }
 
 test "any busy year matches the model" (seed: u64) with scenarios {
-  scenarios.run(main, autostart: false, () => play_year(model.busy_year(seed)))
+  with_machine(() => play_year(model.busy_year(seed)))
 }
 
 // Each step is taken before the mailing of the month that it's paired with.
@@ -762,12 +763,12 @@ test "awkward text reaches the list as it was typed, and the history still reads
     with scenarios {
   piece = each(awkward)
   text = each("{piece}x", "x{piece}x", "x{piece}")
-  scenarios.run(main, autostart: false, () => expect_text_survives(text))
+  with_machine(() => expect_text_survives(text))
 }
 
 test "any text reaches the list as it was typed, and the history still reads back" (text: Text)
     with scenarios {
-  scenarios.run(main, autostart: false, () => expect_text_survives("{text}x"))
+  with_machine(() => expect_text_survives("{text}x"))
 }
 
 // Uses `text` as a subscriber's id, name and address, and as the name of a back issue.
@@ -826,7 +827,7 @@ fn mailed_to(issue: Str, ids: Str) -> List<Text> { ids.words().map(id => "{issue
 
 // Ten subscribers who each end in a different way, just after May's mailing.
 fn with_ten_after_may(scene: fn()) {
-  scenarios.run(main, autostart: false, () => {
+  with_machine(() => {
     write_magazine(
       first_months + ["summer,2026-07-01,2", "sep,2026-09-01,1"],
       neighbors(["Ann", "Bo", "Cy", "Di", "Ed", "Flo", "Gus", "Hal", "Ivy", "Jo"]),
@@ -893,7 +894,7 @@ fn forecast_tables() -> (List<Text>, List<Text>) {
 
 test "with no mailing, every issue is forecast, and a copy sent by hand counts on its own date"
     with scenarios {
-  scenarios.run(main, autostart: false, () => {
+  with_machine(() => {
     write_magazine(
       monthly(3),
       [ann, bo, cy],
@@ -907,7 +908,7 @@ test "with no mailing, every issue is forecast, and a copy sent by hand counts o
 }
 
 test "an empty magazine's forecast has only its headings" with scenarios {
-  scenarios.run(main, autostart: false, () => {
+  with_machine(() => {
     write_magazine([], [], [])
     expect forecast_tables() == ([], [])
   })
@@ -916,7 +917,7 @@ test "an empty magazine's forecast has only its headings" with scenarios {
 const notice_headings = "mailing,subscriber,notice,ends_with,bought"
 
 test "a notice on record is repeated only for someone who has bought more" with scenarios {
-  scenarios.run(main, autostart: false, () => {
+  with_machine(() => {
     write_magazine(
       first_months + ["jul,2026-07-01,1"],
       neighbors(["Ann", "Bo", "Cy", "Di", "Ed"]),
@@ -973,11 +974,11 @@ test "a forecast that a send overtakes doesn't take the new list for a lost mail
 
 test "forty busy years' forecasts and notices match the model" with scenarios {
   seed = each(0..40)
-  scenarios.run(main, autostart: false, () => play_year_ahead(model.busy_year(u64(seed))))
+  with_machine(() => play_year_ahead(model.busy_year(u64(seed))))
 }
 
 test "any busy year's forecasts and notices match the model" (seed: u64) with scenarios {
-  scenarios.run(main, autostart: false, () => play_year_ahead(model.busy_year(seed)))
+  with_machine(() => play_year_ahead(model.busy_year(seed)))
 }
 
 // The model makes each month's mailing itself, and the steps remind and forecast in place of
@@ -1045,12 +1046,12 @@ fn expect_remind(edit magazine: Model) {
 
 test "in forty busy years, the mailings that follow a forecast are as it said" with scenarios {
   seed = each(0..40)
-  scenarios.run(main, autostart: false, () => expect_forecast_to_hold(u64(seed), 1 + seed % 10))
+  with_machine(() => expect_forecast_to_hold(u64(seed), 1 + seed % 10))
 }
 
 test "in any busy year, the mailings that follow a forecast are as it said" (seed: u64, now: Month)
     with scenarios {
-  scenarios.run(main, autostart: false, () => expect_forecast_to_hold(seed, now))
+  with_machine(() => expect_forecast_to_hold(seed, now))
 }
 
 // A busy year just before this month's mailing, with the next two months' edits already made.
@@ -1168,7 +1169,7 @@ test "a second remind lists the same notices whatever was edited, with today's a
 
 test "there's nobody to remind before the first mailing" with scenarios {
   by_hand = each(List<Text>(), [",ann,1,1"])
-  scenarios.run(main, autostart: false, () => {
+  with_machine(() => {
     write_magazine(monthly(4), [ann], ["s1,ann,2026-01-01,1"], mailings: by_hand)
     expect run_command("remind mag")
       == refusal("there's no mailing in mailings.csv yet: send an issue first")
@@ -1180,7 +1181,7 @@ test "if no notice is due, nothing is written, and a short calendar is still poi
     with scenarios {
   (issues, ending) =
     each((4, ""), (3, "\nCheck: add issues to the calendar, or early notices will be late.\n"))
-  scenarios.run(main, autostart: false, () => {
+  with_machine(() => {
     write_magazine(monthly(issues), [ann], ["s1,ann,2026-01-01,9"], mailings: ["1,ann,1,1"])
     expect run_command("remind mag")
       == CommandResult { stdout: "No notices are due after issue 1.\n{ending}" }
@@ -1191,7 +1192,7 @@ test "if no notice is due, nothing is written, and a short calendar is still poi
 
 test "new notices follow the file's own columns and line endings" with scenarios {
   typed = "Bought,note,Subscriber,notice,mailing,ends_with\r\n1,by phone,ann,early,1,2"
-  scenarios.run(main, autostart: false, () => {
+  with_machine(() => {
     write_magazine(monthly(5), [ann], ["s1,ann,2026-01-01,1"], mailings: ["2,ann,2,1"])
     write_file("mag/notices.csv", typed)
     expect run_command("remind mag").stdout.lines()[0]
@@ -1270,12 +1271,12 @@ test "forecast and remind refuse mistakes and lost mailings as a preview does" w
 test "awkward text reaches the notices as it was typed, and they still read back" with scenarios {
   piece = each(awkward)
   text = each("{piece}x", "x{piece}x", "x{piece}")
-  scenarios.run(main, autostart: false, () => expect_text_survives_a_notice(text))
+  with_machine(() => expect_text_survives_a_notice(text))
 }
 
 test "any text reaches the notices as it was typed, and they still read back" (text: Text)
     with scenarios {
-  scenarios.run(main, autostart: false, () => expect_text_survives_a_notice("{text}x"))
+  with_machine(() => expect_text_survives_a_notice("{text}x"))
 }
 
 // Uses `text` as a subscriber's id, name and address, and as the name of their last issue.
@@ -1315,7 +1316,7 @@ fn mark_for_grace(cells: [Str]) {
 
 // Ann and Dee have just run out with February's mailing, and Dee has a renewal that starts later.
 fn with_six_after_february(scene: fn()) {
-  scenarios.run(main, autostart: false, () => {
+  with_machine(() => {
     write_magazine(
       months_to_august,
       [
@@ -1430,7 +1431,7 @@ test "grace copies are recorded and listed, and a double issue's is free too" wi
 }
 
 test "a grace copy stays free after a renewal, and after its issue is unmarked" with scenarios {
-  scenarios.run(main, autostart: false, () => {
+  with_machine(() => {
     write_magazine(
       months_to_august,
       [ann, cy],
@@ -1456,7 +1457,7 @@ test "a grace copy stays free after a renewal, and after its issue is unmarked" 
 }
 
 test "marking an issue that's on record sends nothing, then or as a back issue" with scenarios {
-  scenarios.run(main, autostart: false, () => {
+  with_machine(() => {
     write_magazine(
       months_to_august,
       [ann, cy],
@@ -1479,7 +1480,7 @@ test "marking an issue that's on record sends nothing, then or as a back issue" 
 }
 
 test "an issue with only grace copies can be skipped, or go on record with a list" with scenarios {
-  scenarios.run(main, autostart: false, () => {
+  with_machine(() => {
     write_magazine(
       months_to_august,
       [ann, "bo,Bo Lind,2 Mill Rd"],
@@ -1501,7 +1502,7 @@ test "an issue with only grace copies can be skipped, or go on record with a lis
 }
 
 test "a mistake under grace stops the run, even for another issue" with scenarios {
-  scenarios.run(main, autostart: false, () => {
+  with_machine(() => {
     write_magazine(months_to_august, [ann], ["s1,ann,2026-01-01,1"])
     mark_for_grace(["", "", "maybe"])
     expect run_command("send mag jan")
@@ -1513,7 +1514,7 @@ test "in forty busy years, grace copies to come change nothing but the forecast'
     with scenarios {
   var years_with_grace = 0
   for seed in 0..40 {
-    scenarios.run(main, autostart: false, () => {
+    with_machine(() => {
       write_files_of(model_before(u64(seed), 1 + seed % 10))
       (order, endings) = forecast_tables()
       write_file("mag/issues.csv", text_of("issues.csv").replace("yes", "no"))
@@ -1541,7 +1542,7 @@ const first_quarter: List<Text> = ["jan,2027-01-01,1", "feb,2027-02-01,1", "mar,
 
 // Ann bought one issue and Bo four, and nothing has been sent.
 fn with_ann_and_bo(scene: fn()) {
-  scenarios.run(main, autostart: false, () => {
+  with_machine(() => {
     write_magazine(first_quarter, [ann, bo], ["s1,ann,2027-01-01,1", "s2,bo,2027-01-01,4"])
     scene()
   })
@@ -1620,7 +1621,7 @@ test "two ditto marks are reported, in any file and any two lines of a column of
     with scenarios {
   file = each(six_files)
   (heading, line_ending) = each(("note", "\n"), ("", "\r\n"))
-  scenarios.run(main, autostart: false, () => {
+  with_machine(() => {
     for other in six_files {
       write_with_column(other, 0, [heading, "x", "", "y"], line_ending)
     }
@@ -1645,7 +1646,7 @@ test "two ditto marks are reported, in any file and any two lines of a column of
 test "a cell of my own is a mistake just when it has a line break and a row's commas"
     with scenarios {
   file = each(six_files)
-  scenarios.run(main, autostart: false, () => {
+  with_machine(() => {
     for other in six_files { write_with_column(other, 0, ["note", "", "", ""], "\n") }
     before = run_command("forecast mag")
     headings = file.1.cut(' ').0.count(",") + 2

@@ -69,10 +69,11 @@ test "each mistake has a message and an exit code" with scenarios {
   })
 }
 
-// A report's rows after the headings, each with its cells joined by bars.
-fn rows_of(name: Str) -> List<Text> {
-  csv.rows(text_of("out/{name}"), ',')[1..].map(row => row.join("|"))
-}
+// The cells of a file in out/, below its headings.
+fn cells_of(name: Str) -> List<List<Text>> { csv.rows(text_of("out/{name}"), ',')[1..] }
+
+// The same, with each row's cells joined by bars.
+fn rows_of(name: Str) -> List<Text> { cells_of(name).map(row => row.join("|")) }
 
 fn add_line(name: Str, line: Str) { write_file("mag/{name}", "{text_of(name)}{line}\n") }
 
@@ -225,7 +226,7 @@ test "a mailing that was sent by mistake can be undone, and an empty list is no 
     if is_list_deleted {
       scenarios.remove_file("mag/out/{january_list}")
     } else {
-      write_file("mag/out/{january_list}", "\u{feff}subscriber,name,address,issue,kind,charged\r\n")
+      write_file("mag/out/{january_list}", list_headings)
     }
 
     expect run_command("send mag 44/45") == first_run
@@ -266,12 +267,12 @@ const ann = "ann,Ann Reyes,1 Elm St"
 const bo = "bo,Bo Lind,22 Mill Rd"
 const cy = "cy,Cy Okafor,3 Quay Ln"
 
-const with_a_double: List<Text> = ["1,2026-01-01,1", "2/3,2026-02-01,2", "4,2026-04-01,1"]
+const with_a_double: List<Text> = ["1,2027-01-01,1", "2/3,2027-02-01,2", "4,2027-04-01,1"]
 
-// Issue n is dated the first of month n.
-fn monthly(count: Int) -> List<Text> {
-  List.filled_by(count, index => "{index + 1},2026-{(index + 1).zero_pad(2)}-01,1")
-}
+fn issue_row(name: Str, month: Int) -> Text { "{name},2027-{month.zero_pad(2)}-01,1" }
+
+// The rows of issues.csv for the first months of 2027. Issue n is dated the first of month n.
+fn monthly(count: Int) -> List<Text> { List.filled_by(count, at => issue_row("{at + 1}", at + 1)) }
 
 // Writes the five files, each from its rows.
 fn write_magazine(
@@ -295,7 +296,7 @@ fn write_rows(name: Str, headings: Str, rows: [Text]) {
 test "a renewal after running out doesn't pay for the old subscription's back issues"
     with scenarios {
   with_machine(() => {
-    write_magazine(monthly(9), [ann], ["S1,ann,2026-01-01,4", "S2,ann,2026-08-15,6"], mailings: [
+    write_magazine(monthly(9), [ann], ["S1,ann,2027-01-01,4", "S2,ann,2027-08-15,6"], mailings: [
       "4,ann,4,1", "5,ann,5,1", "6,ann,6,1", "7,ann,1,1",
     ])
     expect run_command("preview mag 9") == CommandResult {
@@ -320,12 +321,12 @@ test "an early renewal pays for back issues, and a late one only once it's moved
       monthly(7),
       [ann, bo, cy],
       [
-        "S1,ann,2026-01-01,4",
-        "S2,ann,2026-06-10,6",
-        "S3,bo,2026-01-01,3",
-        "S4,bo,2026-06-10,6",
-        "S5,cy,2026-04-01,3",
-        "S6,cy,2026-02-01,6",
+        "S1,ann,2027-01-01,4",
+        "S2,ann,2027-06-10,6",
+        "S3,bo,2027-01-01,3",
+        "S4,bo,2027-06-10,6",
+        "S5,cy,2027-04-01,3",
+        "S6,cy,2027-02-01,6",
       ],
       mailings: ["ann", "bo", "cy"].flat_map(id => [4, 5, 6].map(n => "{n},{id},{n},1")),
     )
@@ -358,7 +359,7 @@ test "a renewal pays for half of a double issue only if it has started" with sce
     write_magazine(
       with_a_double,
       [ann, bo],
-      ["S1,ann,2026-01-01,2", "S2,ann,2026-02-02,6", "S3,bo,2026-01-01,2", "S4,bo,2026-02-01,6"],
+      ["S1,ann,2027-01-01,2", "S2,ann,2027-02-02,6", "S3,bo,2027-01-01,2", "S4,bo,2027-02-01,6"],
       mailings: ["1,ann,1,1", "1,bo,1,1"],
     )
     expect run_command("preview mag 2/3") == CommandResult {
@@ -378,16 +379,15 @@ test "a renewal pays for half of a double issue only if it has started" with sce
   })
 }
 
-const first_list = "mailing-list-2026-01-01.csv"
 const list_headings = "\u{feff}subscriber,name,address,issue,kind,charged\r\n"
 
 // Issue 1 was posted to Ann and Bo, but only Ann's copy is in the history.
 fn with_bo_unrecorded(scene: fn()) {
   with_machine(() => {
-    write_magazine(monthly(2), [ann, bo], ["S1,ann,2026-01-01,6", "S2,bo,2026-01-01,6"], mailings: [
+    write_magazine(monthly(2), [ann, bo], ["S1,ann,2027-01-01,6", "S2,bo,2027-01-01,6"], mailings: [
       "1,ann,1,1",
     ])
-    write_file("mag/out/{first_list}", "{list_headings}{ann},1,current,1\r\n{bo},1,current,1\r\n")
+    write_file("mag/out/{january_list}", "{list_headings}{ann},1,current,1\r\n{bo},1,current,1\r\n")
     scene()
   })
 }
@@ -401,18 +401,18 @@ fn lost_copy(list: Str, id: Str, issue: Str) -> CommandResult {
 
 test "a copy whose row has been deleted from the history isn't sent again" with scenarios {
   with_bo_unrecorded(() => {
-    expect run_command("send mag 2") == lost_copy(first_list, "bo", "1")
+    expect run_command("send mag 2") == lost_copy(january_list, "bo", "1")
     expect text_of("mailings.csv") == "mailing,subscriber,issue,charged\n1,ann,1,1\n"
   })
 }
 
 test "a list's row is passed over once its subscriber has been erased" with scenarios {
   with_bo_unrecorded(() => {
-    write_magazine(monthly(2), [ann], ["S1,ann,2026-01-01,6"], mailings: ["1,ann,1,1"])
+    write_magazine(monthly(2), [ann], ["S1,ann,2027-01-01,6"], mailings: ["1,ann,1,1"])
     expect run_command("send mag 2") == CommandResult {
       stdout: """
         Issue 2 is recorded as sent: 1 copy (0 back issues) to 1 subscriber.
-        Wrote out/mailing-list-2026-02-01.csv and out/entitlements.csv.
+        Wrote out/mailing-list-2027-02-01.csv and out/entitlements.csv.
 
         """,
     }
@@ -422,10 +422,10 @@ test "a list's row is passed over once its subscriber has been erased" with scen
 test "a list's row is passed over if its issue has gone, and found however it's spelled"
     with scenarios {
   with_bo_unrecorded(() => {
-    write_file("mag/out/{first_list}", "Issue,Subscriber\n0,bo\n1, ANN \n,\n")
+    write_file("mag/out/{january_list}", "Issue,Subscriber\n0,bo\n1, ANN \n,\n")
     expect run_command("preview mag 2").exit_code == 0
-    add_line("out/{first_list}", " 1 ,BO")
-    expect run_command("preview mag 2") == lost_copy(first_list, "BO", "1")
+    add_line("out/{january_list}", " 1 ,BO")
+    expect run_command("preview mag 2") == lost_copy(january_list, "BO", "1")
   })
 }
 
@@ -486,7 +486,7 @@ test "whichever copy the history loses, no command goes on while it's on a list"
 // As `with_bo_unrecorded`, after issue 1 has been moved away from its list's date.
 fn with_a_redated_list(scene: fn()) {
   with_bo_unrecorded(() => {
-    write_file("mag/issues.csv", text_of("issues.csv").replace("2026-01-01", "2026-01-05"))
+    write_file("mag/issues.csv", text_of("issues.csv").replace("2027-01-01", "2027-01-05"))
     scene()
   })
 }
@@ -494,7 +494,7 @@ fn with_a_redated_list(scene: fn()) {
 test "a list's rows are checked even if no issue now has its date" with scenarios {
   command = each("send mag 2", "preview mag 2", "forecast mag", "remind mag")
   with_a_redated_list(() => {
-    expect run_command(command) == lost_copy(first_list, "bo", "1")
+    expect run_command(command) == lost_copy(january_list, "bo", "1")
     expect text_of("mailings.csv") == "mailing,subscriber,issue,charged\n1,ann,1,1\n"
 
     add_line("mailings.csv", "1,bo,1,1")
@@ -504,9 +504,9 @@ test "a list's rows are checked even if no issue now has its date" with scenario
 
 test "a list that can't be read is refused even if no issue now has its date" with scenarios {
   with_a_redated_list(() => {
-    write_file("mag/out/{first_list}", "subscriber,name\nann,Ann\n")
+    write_file("mag/out/{january_list}", "subscriber,name\nann,Ann\n")
     expect run_command("send mag 2") == refusal(
-      "out/{first_list}, line 1: there's no column \"issue\" "
+      "out/{january_list}, line 1: there's no column \"issue\" "
         + "(this list can't be read: deleting it and rerunning its issue remakes it)"
     )
   })
@@ -527,20 +527,20 @@ test "a first run names whoever misses the issue because their renewal starts la
       with_a_double,
       [ann, bo, cy, "di,Di Patel,40 High St"],
       [
-        "S1,ann,2026-01-01,3",
-        "S2,ann,2026-05-01,6",
-        "S3,bo,2026-01-01,12",
-        "S4,cy,2026-05-01,6",
-        "S5,di,2026-01-01,3",
-        "S6,di,2026-05-01,6",
+        "S1,ann,2027-01-01,3",
+        "S2,ann,2027-05-01,6",
+        "S3,bo,2027-01-01,12",
+        "S4,cy,2027-05-01,6",
+        "S5,di,2027-01-01,3",
+        "S6,di,2027-05-01,6",
       ],
       mailings: ["ann", "bo", "di"].flat_map(id => ["1,{id},1,1", "2/3,{id},2/3,2"]),
-      suspensions: ["di,2026-03-20,2026-04-10"],
+      suspensions: ["di,2027-03-20,2027-04-10"],
     )
     expect run_command("send mag 4") == CommandResult {
       stdout: """
         Issue 4 is recorded as sent: 1 copy (0 back issues) to 1 subscriber.
-        Wrote out/mailing-list-2026-04-01.csv and out/entitlements.csv.
+        Wrote out/mailing-list-2027-04-01.csv and out/entitlements.csv.
 
         Check: ann has 6 remaining, but misses this issue because their renewal starts later.
 
@@ -556,14 +556,14 @@ test "an issue that one typed row has closed says how many are still due it" wit
     write_magazine(
       monthly(2),
       [ann, bo, cy],
-      ["S1,ann,2026-01-01,6", "S2,bo,2026-01-01,6", "S3,cy,2026-01-01,6"],
+      ["S1,ann,2027-01-01,6", "S2,bo,2027-01-01,6", "S3,cy,2027-01-01,6"],
       mailings: ["1,ann,1,1", "1,bo,1,1", "1,cy,1,1", "2,ann,2,1"],
     )
     expect run_command("send mag 2") == CommandResult {
       stdout: """
         Issue 2 was already mailed: 1 copy (0 back issues) to 1 subscriber.
         Nothing more was deducted. Post this list only once.
-        Wrote out/mailing-list-2026-02-01.csv and out/entitlements.csv.
+        Wrote out/mailing-list-2027-02-01.csv and out/entitlements.csv.
 
         Check: this issue is still due to 2 subscribers, as a back issue.
 
@@ -577,12 +577,12 @@ test "one person under two ids gets both copies, and a Check" with scenarios {
     write_magazine(
       monthly(1),
       [ann, "bo,Bo Reyes,1 Elm St", "ann2,ANN REYES,1 elm st"],
-      ["S1,ann,2026-01-01,6", "S2,bo,2026-01-01,6", "S3,ann2,2026-01-01,6"],
+      ["S1,ann,2027-01-01,6", "S2,bo,2027-01-01,6", "S3,ann2,2027-01-01,6"],
     )
     expect run_command("send mag 1") == CommandResult {
       stdout: """
         Issue 1 is recorded as sent: 3 copies (0 back issues) to 3 subscribers.
-        Wrote out/mailing-list-2026-01-01.csv and out/entitlements.csv.
+        Wrote out/mailing-list-2027-01-01.csv and out/entitlements.csv.
 
         Check: ann2 has the same name and address as ann.
 
@@ -604,7 +604,7 @@ test "repeated people come last, in the file's order, each with their first id" 
         "\"ann\n2\",Ann Reyes,1 Elm St",
         "x,Cléo,3 Quay Ln",
       ],
-      ["S1,x,2026-01-01,1", "S2,x,2026-04-01,6", "S3,y,2026-01-01,6"],
+      ["S1,x,2027-01-01,1", "S2,x,2027-04-01,6", "S3,y,2027-01-01,6"],
       mailings: ["1,x,1,1"],
     )
     repeats = [
@@ -628,7 +628,7 @@ test "repeated people come last, in the file's order, each with their first id" 
 test "a Check stays on one line whatever an id holds" with scenarios {
   id = "\"a{each("\n", "\r", "\u{b}", "\u{1b}", "\u{85}", "\u{2028}", "\u{2029}")}b\""
   with_machine(() => {
-    write_magazine(monthly(1), ["{id},Ann,Ashby"], ["S1,{id},2026-01-01,0", "S2,{id},2026-02-01,6"])
+    write_magazine(monthly(1), ["{id},Ann,Ashby"], ["S1,{id},2027-01-01,0", "S2,{id},2027-02-01,6"])
     expect run_command("send mag 1").stdout.lines()[2..] == [
       "",
       "Check: a\u{fffd}b has 6 remaining, but misses this issue because their renewal starts later.",
@@ -773,27 +773,22 @@ test "any text reaches the list as it was typed, and the history still reads bac
 
 // Uses `text` as a subscriber's id, name and address, and as the name of a back issue.
 fn expect_text_survives(text: Str) {
-  cell = "\"{text.replace("\"", "\"\"")}\""
-  write_file(
-    "mag/issues.csv",
-    "issue,date,counts_as\n{cell},2026-11-01,1\n2,2026-12-01,1\n3,2027-01-01,2\n",
+  cell = quoted(text)
+  write_magazine(
+    ["{cell},2026-11-01,1", "2,2026-12-01,1", "3,2027-01-01,2"],
+    ["{cell},{cell},{cell}"],
+    ["S,{cell},2026-11-01,6"],
+    mailings: ["2,{cell},2,1"],
   )
-  write_file("mag/subscribers.csv", "subscriber,name,address\n{cell},{cell},{cell}\n")
-  write_file(
-    "mag/subscriptions.csv",
-    "subscription,subscriber,start,issues\nS,{cell},2026-11-01,6\n",
-  )
-  write_file("mag/suspensions.csv", "subscriber,first_day,last_day\n")
-  write_file("mag/mailings.csv", "mailing,subscriber,issue,charged\n2,{cell},2,1\n")
 
   typed: Text = text.trim_chars(ascii_set(" \t"))
   for outcome in ["is recorded as sent", "was already mailed"] {
     expect run_command("send mag 3").stdout.starts_with("Issue 3 {outcome}: 2 copies ")
-    expect cells_of(january_list) == [
+    expect unescaped(cells_of(january_list)) == [
       [typed, typed, typed, typed, "back issue", "1"],
       [typed, typed, typed, "3", "current", "2"],
     ]
-    expect cells_of("entitlements.csv") == [[typed, typed, "6", "4", "2"]]
+    expect unescaped(cells_of("entitlements.csv")) == [[typed, typed, "6", "4", "2"]]
   }
 
   // The list's row still finds its subscriber and its issue, if the back issue's record is lost.
@@ -803,19 +798,19 @@ fn expect_text_survives(text: Str) {
   expect result.stderr.contains("{january_list} lists a copy that isn't in mailings.csv")
 }
 
-// A report's cells after the headings, without the marks that keep them from running as formulas.
-fn cells_of(name: Str) -> List<List<Text>> {
-  csv.rows(text_of("out/{name}"), ',')[1..].map(row => row.map(cell => csv.unescape_formula(cell)))
+fn quoted(text: Str) -> Text { "\"{text.replace("\"", "\"\"")}\"" }
+
+// Removes the marks that keep cells from running as formulas.
+fn unescaped(rows: [List<Text>]) -> List<List<Text>> {
+  rows.map(row => row.map(cell => csv.unescape_formula(cell)))
 }
 
-const first_months: List<Text> = [
-  "jan,2026-01-01,1",
-  "feb,2026-02-01,1",
-  "mar,2026-03-01,1",
-  "apr,2026-04-01,1",
-  "may,2026-05-01,1",
-  "jun,2026-06-01,1",
-]
+const month_names: List<Text> = ["jan", "feb", "mar", "apr", "may", "jun", "jul", "aug"]
+
+// The rows of issues.csv for these months of 2027. Each issue has its month's name and first day.
+fn named_months(first: Int, last: Int) -> List<Text> {
+  List.filled_by(last - first + 1, at => issue_row(month_names[first + at - 1], first + at))
+}
 
 // The rows of subscribers.csv for these people, who live along one street.
 fn neighbors(names: [Text]) -> List<Text> {
@@ -829,26 +824,26 @@ fn mailed_to(issue: Str, ids: Str) -> List<Text> { ids.words().map(id => "{issue
 fn with_ten_after_may(scene: fn()) {
   with_machine(() => {
     write_magazine(
-      first_months + ["summer,2026-07-01,2", "sep,2026-09-01,1"],
+      named_months(1, 6) + ["summer,2027-07-01,2", "sep,2027-09-01,1"],
       neighbors(["Ann", "Bo", "Cy", "Di", "Ed", "Flo", "Gus", "Hal", "Ivy", "Jo"]),
       [
-        "s1,ann,2026-01-01,7",
-        "s2,bo,2026-01-01,5",
-        "s3,cy,2026-01-01,3",
-        "s4,di,2026-01-01,2",
-        "s5,ed,2026-01-01,5",
-        "s6,flo,2026-03-01,4",
-        "s7,gus,2026-01-01,5",
-        "s8,hal,2026-01-01,6",
-        "s9,ivy,2026-01-01,12",
-        "s10,gus,2026-06-15,3",
+        "s1,ann,2027-01-01,7",
+        "s2,bo,2027-01-01,5",
+        "s3,cy,2027-01-01,3",
+        "s4,di,2027-01-01,2",
+        "s5,ed,2027-01-01,5",
+        "s6,flo,2027-03-01,4",
+        "s7,gus,2027-01-01,5",
+        "s8,hal,2027-01-01,6",
+        "s9,ivy,2027-01-01,12",
+        "s10,gus,2027-06-15,3",
       ],
       mailings: mailed_to("jan", "ann bo cy di ed gus hal ivy")
         + mailed_to("feb", "ann bo cy di ed gus hal ivy")
         + mailed_to("mar", "ann bo cy ed gus hal ivy")
         + mailed_to("apr", "ann bo ed gus hal ivy")
         + mailed_to("may", "ann bo flo gus hal ivy"),
-      suspensions: ["ed,2026-04-15,2026-05-15", "hal,2026-05-20,"],
+      suspensions: ["ed,2027-04-15,2027-05-15", "hal,2027-05-20,"],
     )
     scene()
   })
@@ -861,9 +856,9 @@ test "a forecast shows the print order and each subscriber's ending, and records
     expect run_command("forecast mag") == CommandResult {
       stdout: """
         issue   date        current  back  ending
-        jun     2026-06-01  4        2     2
-        summer  2026-07-01  3        0     1
-        sep     2026-09-01  2        0     1
+        jun     2027-06-01  4        2     2
+        summer  2027-07-01  3        0     1
+        sep     2027-09-01  2        0     1
 
         subscriber  name  remaining  copies  ends_with  notice
         ann         Ann   2          2       summer     early
@@ -898,11 +893,11 @@ test "with no mailing, every issue is forecast, and a copy sent by hand counts o
     write_magazine(
       monthly(3),
       [ann, bo, cy],
-      ["S1,ann,2026-01-01,2", "S2,bo,2026-01-01,1"],
+      ["S1,ann,2027-01-01,2", "S2,bo,2027-01-01,1"],
       mailings: [",ann,3,1", ",bo,3,0", ",cy,1,0"],
     )
     (order, endings) = forecast_tables()
-    expect order == ["1|2026-01-01|2|0|1", "2|2026-02-01|0|0|0", "3|2026-03-01|0|0|1"]
+    expect order == ["1|2027-01-01|2|0|1", "2|2027-02-01|0|0|0", "3|2027-03-01|0|0|1"]
     expect endings == ["ann|Ann Reyes|1|1|3|-", "bo|Bo Lind|1|1|1|-", "cy|Cy Okafor|0|0|-|-"]
   })
 }
@@ -919,16 +914,16 @@ const notice_headings = "mailing,subscriber,notice,ends_with,bought"
 test "a notice on record is repeated only for someone who has bought more" with scenarios {
   with_machine(() => {
     write_magazine(
-      first_months + ["jul,2026-07-01,1"],
+      named_months(1, 7),
       neighbors(["Ann", "Bo", "Cy", "Di", "Ed"]),
       [
-        "s1,ann,2026-01-01,4",
-        "s2,bo,2026-01-01,4",
-        "s3,cy,2026-01-01,4",
-        "s4,di,2026-01-01,7",
-        "s5,ed,2026-01-01,2",
-        "s6,bo,2026-02-10,2",
-        "s7,ed,2026-04-01,0",
+        "s1,ann,2027-01-01,4",
+        "s2,bo,2027-01-01,4",
+        "s3,cy,2027-01-01,4",
+        "s4,di,2027-01-01,7",
+        "s5,ed,2027-01-01,2",
+        "s6,bo,2027-02-10,2",
+        "s7,ed,2027-04-01,0",
       ],
       mailings: mailed_to("jan", "ann bo cy di ed")
         + mailed_to("feb", "ann bo cy di ed")
@@ -940,10 +935,10 @@ test "a notice on record is repeated only for someone who has bought more" with 
     expect run_command("forecast mag") == CommandResult {
       stdout: """
         issue  date        current  back  ending
-        apr    2026-04-01  4        0     2
-        may    2026-05-01  2        0     0
-        jun    2026-06-01  2        0     1
-        jul    2026-07-01  1        0     1
+        apr    2027-04-01  4        0     2
+        may    2027-05-01  2        0     0
+        jun    2027-06-01  2        0     1
+        jul    2027-07-01  1        0     1
 
         subscriber  name  remaining  copies  ends_with  notice
         ann         Ann   1          1       apr        -
@@ -1094,7 +1089,7 @@ fn expect_forecast_to_hold(seed: u64, now: Month) {
   }
 }
 
-const may_notices = "notices-2026-05-01.csv"
+const may_notices = "notices-2027-05-01.csv"
 
 test "reminding records the notices and lists them, once for each mailing" with scenarios {
   with_ten_after_may(() => {
@@ -1126,7 +1121,7 @@ test "reminding records the notices and lists them, once for each mailing" with 
     expect run_command("send mag jun") == CommandResult {
       stdout: """
         Issue jun is recorded as sent: 6 copies (2 back issues) to 4 subscribers.
-        Wrote out/mailing-list-2026-06-01.csv and out/entitlements.csv.
+        Wrote out/mailing-list-2027-06-01.csv and out/entitlements.csv.
 
         Check: gus has 3 remaining, but misses this issue because their renewal starts later.
 
@@ -1136,7 +1131,7 @@ test "reminding records the notices and lists them, once for each mailing" with 
     expect run_command("remind mag") == CommandResult {
       stdout: """
         Recorded 3 notices after issue jun: 0 early, 2 final, 1 lapsed.
-        Wrote out/notices-2026-06-01.csv.
+        Wrote out/notices-2027-06-01.csv.
 
         Check: add issues to the calendar, or early notices will be late.
 
@@ -1155,7 +1150,7 @@ test "a second remind lists the same notices whatever was edited, with today's a
     recorded = text_of("notices.csv")
     write_file("mag/issues.csv", text_of("issues.csv").replace("summer", "jul/aug"))
     write_file("mag/subscribers.csv", text_of("subscribers.csv").replace("Ann,1 Elm", "=Ann,9 Oak"))
-    add_line("subscriptions.csv", "s11,bo,2026-05-02,12\ns12,jo,2026-05-01,1")
+    add_line("subscriptions.csv", "s11,bo,2027-05-02,12\ns12,jo,2027-05-01,1")
 
     expect run_command("remind mag").stdout.starts_with("Already recorded 4 notices ")
     expect text_of("notices.csv") == recorded
@@ -1170,7 +1165,7 @@ test "a second remind lists the same notices whatever was edited, with today's a
 test "there's nobody to remind before the first mailing" with scenarios {
   by_hand = each(List<Text>(), [",ann,1,1"])
   with_machine(() => {
-    write_magazine(monthly(4), [ann], ["s1,ann,2026-01-01,1"], mailings: by_hand)
+    write_magazine(monthly(4), [ann], ["s1,ann,2027-01-01,1"], mailings: by_hand)
     expect run_command("remind mag")
       == refusal("there's no mailing in mailings.csv yet: send an issue first")
     expect read_file("mag/notices.csv") is none
@@ -1182,18 +1177,18 @@ test "if no notice is due, nothing is written, and a short calendar is still poi
   (issues, ending) =
     each((4, ""), (3, "\nCheck: add issues to the calendar, or early notices will be late.\n"))
   with_machine(() => {
-    write_magazine(monthly(issues), [ann], ["s1,ann,2026-01-01,9"], mailings: ["1,ann,1,1"])
+    write_magazine(monthly(issues), [ann], ["s1,ann,2027-01-01,9"], mailings: ["1,ann,1,1"])
     expect run_command("remind mag")
       == CommandResult { stdout: "No notices are due after issue 1.\n{ending}" }
     expect read_file("mag/notices.csv") is none
-    expect read_file("mag/out/notices-2026-01-01.csv") is none
+    expect read_file("mag/out/notices-2027-01-01.csv") is none
   })
 }
 
 test "new notices follow the file's own columns and line endings" with scenarios {
   typed = "Bought,note,Subscriber,notice,mailing,ends_with\r\n1,by phone,ann,early,1,2"
   with_machine(() => {
-    write_magazine(monthly(5), [ann], ["s1,ann,2026-01-01,1"], mailings: ["2,ann,2,1"])
+    write_magazine(monthly(5), [ann], ["s1,ann,2027-01-01,1"], mailings: ["2,ann,2,1"])
     write_file("mag/notices.csv", typed)
     expect run_command("remind mag").stdout.lines()[0]
       == "Recorded 1 notice after issue 2: 0 early, 1 final, 0 lapsed."
@@ -1281,11 +1276,11 @@ test "any text reaches the notices as it was typed, and they still read back" (t
 
 // Uses `text` as a subscriber's id, name and address, and as the name of their last issue.
 fn expect_text_survives_a_notice(text: Str) {
-  cell = "\"{text.replace("\"", "\"\"")}\""
+  cell = quoted(text)
   write_magazine(
-    ["{cell},2026-01-01,1"],
+    ["{cell},2027-01-01,1"],
     ["{cell},{cell},{cell}"],
-    ["S,{cell},2026-01-01,1"],
+    ["S,{cell},2027-01-01,1"],
     mailings: ["{cell},{cell},{cell},1"],
   )
 
@@ -1293,19 +1288,11 @@ fn expect_text_survives_a_notice(text: Str) {
   for outcome in ["Recorded", "Already recorded"] {
     printed = run_command("remind mag").stdout
     expect printed.starts_with("{outcome} 1 notice ") and printed.lines().size == 4
-    expect cells_of("notices-2026-01-01.csv") == [[typed, typed, typed, "final", typed]]
+    expect unescaped(cells_of("notices-2027-01-01.csv")) == [[typed, typed, typed, "final", typed]]
   }
 }
 
-const months_to_august: List<Text> = [
-  "jan,2026-01-01,1",
-  "feb,2026-02-01,1",
-  "mar,2026-03-01,1",
-  "apr/may,2026-04-01,2",
-  "jun,2026-06-01,1",
-  "jul,2026-07-01,1",
-  "aug,2026-08-01,1",
-]
+const months_to_august = named_months(1, 3) + ["apr/may,2027-04-01,2"] + named_months(6, 8)
 
 // Writes that calendar with a `grace` column, which has these cells and then blanks.
 fn mark_for_grace(cells: [Str]) {
@@ -1328,12 +1315,12 @@ fn with_six_after_february(scene: fn()) {
         "fay,Fay Wong,6 Park Rd",
       ],
       [
-        "s1,ann,2026-01-01,2",
-        "s2,bo,2026-01-01,1",
-        "s3,cy,2026-01-01,6",
-        "s4,dee,2026-01-01,2",
-        "s5,dee,2026-03-10,3",
-        "s6,fay,2026-01-01,3",
+        "s1,ann,2027-01-01,2",
+        "s2,bo,2027-01-01,1",
+        "s3,cy,2027-01-01,6",
+        "s4,dee,2027-01-01,2",
+        "s5,dee,2027-03-10,3",
+        "s6,fay,2027-01-01,3",
       ],
       mailings: mailed_to("jan", "ann bo cy dee fay")
         + mailed_to("feb", "ann cy dee fay")
@@ -1375,11 +1362,11 @@ test "grace copies are forecast, and move nobody's ending" with scenarios {
     expect run_command("forecast mag") == CommandResult {
       stdout: """
         issue    date        current  back  ending
-        mar      2026-03-01  4        0     1
-        apr/may  2026-04-01  3        0     0
-        jun      2026-06-01  2        0     2
-        jul      2026-07-01  2        0     0
-        aug      2026-08-01  0        0     0
+        mar      2027-03-01  4        0     1
+        apr/may  2027-04-01  3        0     0
+        jun      2027-06-01  2        0     2
+        jul      2027-07-01  2        0     0
+        aug      2027-08-01  0        0     0
 
         subscriber  name       remaining  copies  ends_with  notice
         ann         Ann Reyes  0          1       feb        final
@@ -1400,14 +1387,14 @@ test "grace copies are recorded and listed, and a double issue's is free too" wi
     expect run_command("send mag mar") == CommandResult {
       stdout: """
         Issue mar is recorded as sent: 4 copies (0 back issues) to 4 subscribers.
-        Wrote out/mailing-list-2026-03-01.csv and out/entitlements.csv.
+        Wrote out/mailing-list-2027-03-01.csv and out/entitlements.csv.
 
         """,
     }
 
     expect text_of("mailings.csv")
       == history + "mar,ann,mar,0\nmar,cy,mar,1\nmar,dee,mar,0\nmar,fay,mar,1\n"
-    expect rows_of("mailing-list-2026-03-01.csv").first() == "ann|Ann Reyes|1 Elm St|mar|current|0"
+    expect rows_of("mailing-list-2027-03-01.csv").first() == "ann|Ann Reyes|1 Elm St|mar|current|0"
     expect run_command("preview mag apr/may") == CommandResult {
       stdout: """
         Issue apr/may would send 3 copies (0 back issues) to 3 subscribers. Nothing was changed.
@@ -1435,7 +1422,7 @@ test "a grace copy stays free after a renewal, and after its issue is unmarked" 
     write_magazine(
       months_to_august,
       [ann, cy],
-      ["s1,ann,2026-01-01,1", "s2,cy,2026-01-01,6", "s3,ann,2026-01-20,4"],
+      ["s1,ann,2027-01-01,1", "s2,cy,2027-01-01,6", "s3,ann,2027-01-20,4"],
       mailings: mailed_to("jan", "ann cy") + ["feb,ann,feb,0", "feb,cy,feb,1"],
     )
     mark_for_grace(["", "no"])
@@ -1461,7 +1448,7 @@ test "marking an issue that's on record sends nothing, then or as a back issue" 
     write_magazine(
       months_to_august,
       [ann, cy],
-      ["s1,ann,2026-01-01,1", "s2,cy,2026-01-01,6"],
+      ["s1,ann,2027-01-01,1", "s2,cy,2027-01-01,6"],
       mailings: mailed_to("jan", "ann cy") + mailed_to("feb", "cy"),
     )
     mark_for_grace(["", "yes"])
@@ -1469,13 +1456,13 @@ test "marking an issue that's on record sends nothing, then or as a back issue" 
       stdout: """
         Issue feb was already mailed: 1 copy (0 back issues) to 1 subscriber.
         Nothing more was deducted. Post this list only once.
-        Wrote out/mailing-list-2026-02-01.csv and out/entitlements.csv.
+        Wrote out/mailing-list-2027-02-01.csv and out/entitlements.csv.
 
         """,
     }
 
     _ = run_command("send mag mar")
-    expect rows_of("mailing-list-2026-03-01.csv") == ["cy|Cy Okafor|3 Quay Ln|mar|current|1"]
+    expect rows_of("mailing-list-2027-03-01.csv") == ["cy|Cy Okafor|3 Quay Ln|mar|current|1"]
   })
 }
 
@@ -1484,26 +1471,26 @@ test "an issue with only grace copies can be skipped, or go on record with a lis
     write_magazine(
       months_to_august,
       [ann, "bo,Bo Lind,2 Mill Rd"],
-      ["s1,ann,2026-01-01,1", "s2,bo,2026-01-01,2"],
+      ["s1,ann,2027-01-01,1", "s2,bo,2027-01-01,2"],
       mailings: mailed_to("jan", "ann bo") + [",bo,feb,1"],
     )
     mark_for_grace(["", "yes", "yes"])
     expect run_command("send mag mar") == CommandResult {
       stdout: """
         Issue mar is recorded as sent: 1 copy (0 back issues) to 1 subscriber.
-        Wrote out/mailing-list-2026-03-01.csv and out/entitlements.csv.
+        Wrote out/mailing-list-2027-03-01.csv and out/entitlements.csv.
 
         """,
     }
 
-    expect rows_of("mailing-list-2026-03-01.csv") == ["bo|Bo Lind|2 Mill Rd|mar|current|0"]
+    expect rows_of("mailing-list-2027-03-01.csv") == ["bo|Bo Lind|2 Mill Rd|mar|current|0"]
     expect run_command("send mag feb") == passed_over("feb")
   })
 }
 
 test "a mistake under grace stops the run, even for another issue" with scenarios {
   with_machine(() => {
-    write_magazine(months_to_august, [ann], ["s1,ann,2026-01-01,1"])
+    write_magazine(months_to_august, [ann], ["s1,ann,2027-01-01,1"])
     mark_for_grace(["", "", "maybe"])
     expect run_command("send mag jan")
       == refusal("issues.csv, line 4: grace: must be yes, no or blank")
@@ -1538,12 +1525,10 @@ fn without_column(rows: [Text], column: Int) -> List<Text> {
   })
 }
 
-const first_quarter: List<Text> = ["jan,2027-01-01,1", "feb,2027-02-01,1", "mar,2027-03-01,1"]
-
 // Ann bought one issue and Bo four, and nothing has been sent.
 fn with_ann_and_bo(scene: fn()) {
   with_machine(() => {
-    write_magazine(first_quarter, [ann, bo], ["s1,ann,2027-01-01,1", "s2,bo,2027-01-01,4"])
+    write_magazine(named_months(1, 3), [ann, bo], ["s1,ann,2027-01-01,1", "s2,bo,2027-01-01,4"])
     scene()
   })
 }
@@ -1879,7 +1864,7 @@ fn with_jan_corrected(scene: fn()) {
   with_ann_and_bo(() => {
     write_rows("issues.csv", "issue,date,counts_as", ["jan,2027-02-01,1"])
     expect run_command("send mag jan").exit_code == 0
-    write_rows("issues.csv", "issue,date,counts_as", first_quarter)
+    write_rows("issues.csv", "issue,date,counts_as", named_months(1, 3))
     scene()
   })
 }

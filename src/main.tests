@@ -4,26 +4,16 @@ import random
 import server/scenarios {
   CommandResult, check_all_or_nothing, check_concurrent, read_file, run_command, write_file,
 }
-
 import ./model { Model, Month, Step }
+import ./end_to_end/helpers {
+  add_line, ann, bo, cells_of, cy, delete_mailing, february_list, forecast_tables, january_list,
+  kept_list, list_headings, lost_copy, lost_mailing, lost_notices, mailed_to, monthly, named_months,
+  neighbors, notice_headings, passed_over, refusal, rows_of, rows_on_screen, text_of, with_a_double,
+  with_ann_and_bo, with_example, with_jan_corrected, with_ten_after_may, write_magazine, write_rows,
+}
 
 // The machine's disk starts empty.
-fn with_machine(scene: fn()) { scenarios.run(main, autostart: false, scene) }
-
-const example = embed "../example/"
-
-fn with_example(scene: fn()) {
-  with_machine(() => {
-    for (name, bytes) in example { write_file("mag/{name}", bytes) }
-    scene()
-  })
-}
-
-fn text_of(name: Str) -> Text { read_file("mag/{name}") else "(missing)" }
-
-fn refusal(message: Str) -> CommandResult {
-  CommandResult { exit_code: 1, stderr: "mailing: {message}\n" }
-}
+pub fn with_machine(scene: fn()) { scenarios.run(main, autostart: false, scene) }
 
 test "a preview shows the list and the entitlements, and records nothing" with scenarios {
   with_example(() => {
@@ -68,16 +58,6 @@ test "each mistake has a message and an exit code" with scenarios {
       == refusal(`mailings.csv, line 1: there's no column "mailing"`)
   })
 }
-
-// The cells of a file in out/, below its headings.
-fn cells_of(name: Str) -> List<List<Text>> { csv.rows(text_of("out/{name}"), ',')[1..] }
-
-// The same, with each row's cells joined by bars.
-fn rows_of(name: Str) -> List<Text> { cells_of(name).map(row => row.join("|")) }
-
-fn add_line(name: Str, line: Str) { write_file("mag/{name}", "{text_of(name)}{line}\n") }
-
-const january_list = "mailing-list-2027-01-01.csv"
 
 test "sending records the mailing and writes both files" with scenarios {
   with_example(() => {
@@ -153,13 +133,6 @@ test "an issue that nobody is due isn't called recorded, has no list, and can be
   })
 }
 
-fn passed_over(issue: Str) -> CommandResult {
-  refusal(
-    "issue {issue} has no mailing on record, and a later issue has gone out: "
-      + "check its date in issues.csv, or leave it to go as a back issue"
-  )
-}
-
 test "an issue that's dated before the last mailing, but never had its own, isn't called mailed"
     with scenarios {
   command = each("send", "preview")
@@ -172,13 +145,6 @@ test "an issue that's dated before the last mailing, but never had its own, isn'
     expect text_of("mailings.csv") == history
     expect read_file("mag/out/mailing-list-2026-03-01.csv") is none
   })
-}
-
-fn lost_mailing(issue: Str, list: Str) -> CommandResult {
-  refusal(
-    "out/{list} lists copies of a mailing that isn't in mailings.csv (issue {issue}): "
-      + "if they were posted, put their rows back, and otherwise delete that list"
-  )
 }
 
 test "an old history that's saved over the new one doesn't get an issue mailed twice"
@@ -233,11 +199,6 @@ test "a mailing that was sent by mistake can be undone, and an empty list is no 
   })
 }
 
-fn delete_mailing(issue: Str) {
-  kept = text_of("mailings.csv").lines().filter(line => not line.starts_with("{issue},"))
-  write_file("mag/mailings.csv", "{kept.join("\n")}\n")
-}
-
 test "if the list can't be written, the manager is told that the mailing is on record"
     with scenarios {
   with_example(() => {
@@ -261,36 +222,6 @@ test "two commands at once act as if one ran after the other" with scenarios {
 
 test "a preview that a send overtakes doesn't take the new list for a lost mailing" with scenarios {
   with_example(() => check_concurrent("preview mag 44/45", "send mag 44/45"))
-}
-
-const ann = "ann,Ann Reyes,1 Elm St"
-const bo = "bo,Bo Lind,22 Mill Rd"
-const cy = "cy,Cy Okafor,3 Quay Ln"
-
-const with_a_double: List<Text> = ["1,2027-01-01,1", "2/3,2027-02-01,2", "4,2027-04-01,1"]
-
-fn issue_row(name: Str, month: Int) -> Text { "{name},2027-{month.zero_pad(2)}-01,1" }
-
-// The rows of issues.csv for the first months of 2027. Issue n is dated the first of month n.
-fn monthly(count: Int) -> List<Text> { List.filled_by(count, at => issue_row("{at + 1}", at + 1)) }
-
-// Writes the five files, each from its rows.
-fn write_magazine(
-  issues: [Text],
-  subscribers: [Text],
-  subscriptions: [Text],
-  mailings: [Text] = [],
-  suspensions: [Text] = [],
-) {
-  write_rows("issues.csv", "issue,date,counts_as", issues)
-  write_rows("subscribers.csv", "subscriber,name,address", subscribers)
-  write_rows("subscriptions.csv", "subscription,subscriber,start,issues", subscriptions)
-  write_rows("suspensions.csv", "subscriber,first_day,last_day", suspensions)
-  write_rows("mailings.csv", "mailing,subscriber,issue,charged", mailings)
-}
-
-fn write_rows(name: Str, headings: Str, rows: [Text]) {
-  write_file("mag/{name}", "{headings}\n{rows.map(row => "{row}\n").join("")}")
 }
 
 test "a renewal after running out doesn't pay for the old subscription's back issues"
@@ -379,8 +310,6 @@ test "a renewal pays for half of a double issue only if it has started" with sce
   })
 }
 
-const list_headings = "\u{feff}subscriber,name,address,issue,kind,charged\r\n"
-
 // Issue 1 was posted to Ann and Bo, but only Ann's copy is in the history.
 fn with_bo_unrecorded(scene: fn()) {
   with_machine(() => {
@@ -390,13 +319,6 @@ fn with_bo_unrecorded(scene: fn()) {
     write_file("mag/out/{january_list}", "{list_headings}{ann},1,current,1\r\n{bo},1,current,1\r\n")
     scene()
   })
-}
-
-fn lost_copy(list: Str, id: Str, issue: Str) -> CommandResult {
-  refusal(
-    "out/{list} lists a copy that isn't in mailings.csv (subscriber {id}, issue {issue}): "
-      + "if it was posted, put its row back, and otherwise delete it from that list"
-  )
 }
 
 test "a copy whose row has been deleted from the history isn't sent again" with scenarios {
@@ -732,13 +654,6 @@ fn expect_preview(magazine: Model, month: Month) {
   expect text_of("mailings.csv") == magazine.history()
 }
 
-// Like `rows_of`, for a table whose columns are at least two spaces apart.
-fn rows_on_screen(table_text: Str) -> List<Text> {
-  table_text.lines()[1..].map(line => {
-    line.split_text("  ").filter(cell => not cell.is_blank()).map(cell => cell.trim()).join("|")
-  })
-}
-
 // Characters that mean something to CSV, to a spreadsheet or to the matching of names.
 const awkward: List<Text> = [
   ",",
@@ -805,50 +720,6 @@ fn unescaped(rows: [List<Text>]) -> List<List<Text>> {
   rows.map(row => row.map(cell => csv.unescape_formula(cell)))
 }
 
-const month_names: List<Text> = ["jan", "feb", "mar", "apr", "may", "jun", "jul", "aug"]
-
-// The rows of issues.csv for these months of 2027. Each issue has its month's name and first day.
-fn named_months(first: Int, last: Int) -> List<Text> {
-  List.filled_by(last - first + 1, at => issue_row(month_names[first + at - 1], first + at))
-}
-
-// The rows of subscribers.csv for these people, who live along one street.
-fn neighbors(names: [Text]) -> List<Text> {
-  List.filled_by(names.size, at => "{names[at].lower_ascii()},{names[at]},{at + 1} Elm St")
-}
-
-// The rows of mailings.csv for an issue that went to these people.
-fn mailed_to(issue: Str, ids: Str) -> List<Text> { ids.words().map(id => "{issue},{id},{issue},1") }
-
-// Ten subscribers who each end in a different way, just after May's mailing.
-fn with_ten_after_may(scene: fn()) {
-  with_machine(() => {
-    write_magazine(
-      named_months(1, 6) + ["summer,2027-07-01,2", "sep,2027-09-01,1"],
-      neighbors(["Ann", "Bo", "Cy", "Di", "Ed", "Flo", "Gus", "Hal", "Ivy", "Jo"]),
-      [
-        "s1,ann,2027-01-01,7",
-        "s2,bo,2027-01-01,5",
-        "s3,cy,2027-01-01,3",
-        "s4,di,2027-01-01,2",
-        "s5,ed,2027-01-01,5",
-        "s6,flo,2027-03-01,4",
-        "s7,gus,2027-01-01,5",
-        "s8,hal,2027-01-01,6",
-        "s9,ivy,2027-01-01,12",
-        "s10,gus,2027-06-15,3",
-      ],
-      mailings: mailed_to("jan", "ann bo cy di ed gus hal ivy")
-        + mailed_to("feb", "ann bo cy di ed gus hal ivy")
-        + mailed_to("mar", "ann bo cy ed gus hal ivy")
-        + mailed_to("apr", "ann bo ed gus hal ivy")
-        + mailed_to("may", "ann bo flo gus hal ivy"),
-      suspensions: ["ed,2027-04-15,2027-05-15", "hal,2027-05-20,"],
-    )
-    scene()
-  })
-}
-
 test "a forecast shows the print order and each subscriber's ending, and records nothing"
     with scenarios {
   with_ten_after_may(() => {
@@ -879,14 +750,6 @@ test "a forecast shows the print order and each subscriber's ending, and records
   })
 }
 
-// The rows of the forecast's two tables.
-fn forecast_tables() -> (List<Text>, List<Text>) {
-  result = run_command("forecast mag")
-  expect (result.exit_code, result.stderr) == (0, "")
-  [order, endings] = result.stdout.split_text("\n\n").list() else panic("there are two tables")
-  (rows_on_screen(order), rows_on_screen(endings))
-}
-
 test "with no mailing, every issue is forecast, and a copy sent by hand counts on its own date"
     with scenarios {
   with_machine(() => {
@@ -908,8 +771,6 @@ test "an empty magazine's forecast has only its headings" with scenarios {
     expect forecast_tables() == ([], [])
   })
 }
-
-const notice_headings = "mailing,subscriber,notice,ends_with,bought"
 
 test "a notice on record is repeated only for someone who has bought more" with scenarios {
   with_machine(() => {
@@ -1525,14 +1386,6 @@ fn without_column(rows: [Text], column: Int) -> List<Text> {
   })
 }
 
-// Ann bought one issue and Bo four, and nothing has been sent.
-fn with_ann_and_bo(scene: fn()) {
-  with_machine(() => {
-    write_magazine(named_months(1, 3), [ann, bo], ["s1,ann,2027-01-01,1", "s2,bo,2027-01-01,4"])
-    scene()
-  })
-}
-
 fn hidden_row(file: Str, line: Int) -> CommandResult {
   refusal(
     "{file}, line {line}: a cell has a line break and enough commas to hide a row: "
@@ -1655,8 +1508,6 @@ test "an address may have line breaks and any number of commas, even once it's o
     for issue in ["jan", "feb"] { expect run_command("send mag {issue}").exit_code == 0 }
   })
 }
-
-const february_list = "mailing-list-2027-02-01.csv"
 
 // Jan and feb have been sent, and then every date has been moved a month later.
 fn with_dates_moved_on(scene: fn()) {
@@ -1789,8 +1640,6 @@ test "however dates are changed, every copy stays on a list" (turns: Turns) with
   _ = expect_no_copy_to_leave_the_lists(turns)
 }
 
-const kept_list = "kept-list-2027-02-01-1.csv"
-
 test "a list is kept for a copy that the new one lacks, unless its row is passed over"
     with scenarios {
   (row, is_kept) = each(
@@ -1857,16 +1706,6 @@ test "whatever fails while a list is kept, a rerun leaves the files of an unbrok
 test "a command that runs while a list is kept acts as if it ran before or after" with scenarios {
   command = each("preview mag mar", "forecast mag", "send mag jan")
   with_dates_moved_on(() => check_concurrent(command, "send mag jan"))
-}
-
-// Jan was sent while it had feb's date, and that's been corrected since.
-fn with_jan_corrected(scene: fn()) {
-  with_ann_and_bo(() => {
-    write_rows("issues.csv", "issue,date,counts_as", ["jan,2027-02-01,1"])
-    expect run_command("send mag jan").exit_code == 0
-    write_rows("issues.csv", "issue,date,counts_as", named_months(1, 3))
-    scene()
-  })
 }
 
 test "an issue that has taken over an old list's date isn't called lost" with scenarios {
@@ -2008,13 +1847,6 @@ test "in forty runs of changing dates, Ann's one purchase brings at most one gra
   }
 
   expect runs_with_grace >= 10
-}
-
-fn lost_notices(list: Str) -> CommandResult {
-  refusal(
-    "notices.csv is missing, but out/{list} lists notices that were given: restore notices.csv, "
-      + "or create it with only its headings ({notice_headings}) to start afresh"
-  )
 }
 
 test "a lost notices.csv doesn't repeat the notices, unless it's started afresh" with scenarios {

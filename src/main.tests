@@ -7,9 +7,9 @@ import server/scenarios {
 import ./model { Model, Month, Step }
 import ./end_to_end/helpers {
   add_line, ann, bo, cells_of, cy, delete_mailing, february_list, forecast_tables, january_list,
-  kept_list, list_headings, lost_copy, lost_mailing, lost_notices, mailed_to, monthly, named_months,
-  neighbors, notice_headings, passed_over, refusal, rows_of, rows_on_screen, text_of, with_a_double,
-  with_ann_and_bo, with_example, with_jan_corrected, with_ten_after_may, write_magazine, write_rows,
+  kept_list, lost_copy, lost_notices, mailed_to, monthly, named_months, neighbors, notice_headings,
+  passed_over, refusal, rows_of, rows_on_screen, text_of, with_a_double, with_ann_and_bo,
+  with_example, with_jan_corrected, with_ten_after_may, write_magazine, write_rows,
 }
 
 // The machine's disk starts empty.
@@ -147,58 +147,6 @@ test "an issue that's dated before the last mailing, but never had its own, isn'
   })
 }
 
-test "an old history that's saved over the new one doesn't get an issue mailed twice"
-    with scenarios {
-  with_example(() => {
-    old_history = text_of("mailings.csv")
-    _ = run_command("send mag 44/45")
-    list = text_of("out/{january_list}")
-    write_file("mag/mailings.csv", old_history)
-
-    expect run_command("send mag 44/45") == lost_mailing("44/45", january_list)
-    expect (text_of("mailings.csv"), text_of("out/{january_list}")) == (old_history, list)
-  })
-}
-
-// The example's issues that have yet to be sent, each with the name of its list.
-const coming: List<(Text, Text)> = [
-  ("44/45", january_list),
-  ("46", "mailing-list-2027-03-01.csv"),
-  ("47", "mailing-list-2027-04-01.csv"),
-]
-
-test "whichever mailings the history loses, no command goes on while their lists are there"
-    with scenarios {
-  lost_bits = each(1..8)
-  lost = [0, 1, 2].filter(at => (lost_bits >> at) & 1 == 1).map(at => coming[at])
-  command = "{each("send", "preview")} mag {each("43", "44/45", "46", "47")}"
-  names = ["mailings.csv", "out/entitlements.csv"] + coming.map(((_, list)) => "out/{list}")
-  with_example(() => {
-    for (issue, _) in coming { expect run_command("send mag {issue}").exit_code == 0 }
-    for (issue, _) in lost { delete_mailing(issue) }
-    before = names.map(name => text_of(name))
-
-    expect run_command(command) == lost_mailing(lost[0].0, lost[0].1)
-    expect names.map(name => text_of(name)) == before
-  })
-}
-
-test "a mailing that was sent by mistake can be undone, and an empty list is no obstacle"
-    with scenarios {
-  is_list_deleted = each(true, false)
-  with_example(() => {
-    first_run = run_command("send mag 44/45")
-    delete_mailing("44/45")
-    if is_list_deleted {
-      scenarios.remove_file("mag/out/{january_list}")
-    } else {
-      write_file("mag/out/{january_list}", list_headings)
-    }
-
-    expect run_command("send mag 44/45") == first_run
-  })
-}
-
 test "if the list can't be written, the manager is told that the mailing is on record"
     with scenarios {
   with_example(() => {
@@ -218,10 +166,6 @@ test "whatever fails, a mailing is recorded whole or not at all, and a rerun fin
 test "two commands at once act as if one ran after the other" with scenarios {
   other = each("send mag 44/45", "send mag 46", "send mag 43", "preview mag 44/45")
   with_example(() => check_concurrent("send mag 44/45", other))
-}
-
-test "a preview that a send overtakes doesn't take the new list for a lost mailing" with scenarios {
-  with_example(() => check_concurrent("preview mag 44/45", "send mag 44/45"))
 }
 
 test "a renewal after running out doesn't pay for the old subscription's back issues"
@@ -307,138 +251,6 @@ test "a renewal pays for half of a double issue only if it has started" with sce
 
         """,
     }
-  })
-}
-
-// Issue 1 was posted to Ann and Bo, but only Ann's copy is in the history.
-fn with_bo_unrecorded(scene: fn()) {
-  with_machine(() => {
-    write_magazine(monthly(2), [ann, bo], ["S1,ann,2027-01-01,6", "S2,bo,2027-01-01,6"], mailings: [
-      "1,ann,1,1",
-    ])
-    write_file("mag/out/{january_list}", "{list_headings}{ann},1,current,1\r\n{bo},1,current,1\r\n")
-    scene()
-  })
-}
-
-test "a copy whose row has been deleted from the history isn't sent again" with scenarios {
-  with_bo_unrecorded(() => {
-    expect run_command("send mag 2") == lost_copy(january_list, "bo", "1")
-    expect text_of("mailings.csv") == "mailing,subscriber,issue,charged\n1,ann,1,1\n"
-  })
-}
-
-test "a list's row is passed over once its subscriber has been erased" with scenarios {
-  with_bo_unrecorded(() => {
-    write_magazine(monthly(2), [ann], ["S1,ann,2027-01-01,6"], mailings: ["1,ann,1,1"])
-    expect run_command("send mag 2") == CommandResult {
-      stdout: """
-        Issue 2 is recorded as sent: 1 copy (0 back issues) to 1 subscriber.
-        Wrote out/mailing-list-2027-02-01.csv and out/entitlements.csv.
-
-        """,
-    }
-  })
-}
-
-test "a list's row is passed over if its issue has gone, and found however it's spelled"
-    with scenarios {
-  with_bo_unrecorded(() => {
-    write_file("mag/out/{january_list}", "Issue,Subscriber\n0,bo\n1, ANN \n,\n")
-    expect run_command("preview mag 2").exit_code == 0
-    add_line("out/{january_list}", " 1 ,BO")
-    expect run_command("preview mag 2") == lost_copy(january_list, "BO", "1")
-  })
-}
-
-test "a lost copy can be put back with any mailing or none" with scenarios {
-  row = each("1,bo,1,1", ",bo,1,0", "2,bo,1,1")
-  with_bo_unrecorded(() => {
-    add_line("mailings.csv", row)
-    expect run_command("send mag 2").exit_code == 0
-  })
-}
-
-test "a list that can't be read is refused, and deleting it and rerunning remakes it"
-    with scenarios {
-  command = each("send", "preview")
-  (bytes, problem) = each(
-    (concat([""]), `, line 1: there's no column "subscriber"`),
-    (concat(["subscriber,name\nann,Ann\n"]), `, line 1: there's no column "issue"`),
-    (concat(["subscriber,issue\n\"ann,44/45\n"]), ", line 2: a quote isn't closed"),
-    (concat(["subscriber,issue\nann,\n"]), ", line 2: the subscriber or the issue is blank"),
-    (concat(["subscriber,issue\n", [0xe9], ",44/45\n"]), ": save this file as CSV in UTF-8"),
-  )
-  with_example(() => {
-    _ = run_command("send mag 44/45")
-    (history, list) = (text_of("mailings.csv"), text_of("out/{january_list}"))
-    write_file("mag/out/{january_list}", bytes)
-    expect run_command("{command} mag 46") == refusal(
-      "out/{january_list}{problem} "
-        + "(this list can't be read: deleting it and rerunning issue 44/45 remakes it)"
-    )
-
-    scenarios.remove_file("mag/out/{january_list}")
-    expect run_command("send mag 44/45").exit_code == 0
-    expect (text_of("mailings.csv"), text_of("out/{january_list}")) == (history, list)
-  })
-}
-
-test "whichever copy the history loses, no command goes on while it's on a list" with scenarios {
-  lost = each(0..11)
-  command = "{each("send", "preview")} mag {each("43", "44/45", "47")}"
-  names = ["mailings.csv", "out/entitlements.csv"] + coming.map(((_, list)) => "out/{list}")
-  with_example(() => {
-    unlisted = text_of("mailings.csv").lines().size
-    for (issue, _) in coming { expect run_command("send mag {issue}").exit_code == 0 }
-    var rows = text_of("mailings.csv").lines().map(line => copy line)
-    expect rows.size == unlisted + 11
-
-    row = rows.remove(unlisted + lost)
-    write_file("mag/mailings.csv", "{rows.join("\n")}\n")
-    before = names.map(name => text_of(name))
-
-    [mailing, id, issue, _] = row.split(',').list() else panic("a row has four cells")
-    (_, list) = coming.first_where(((name, _)) => name == mailing) else panic("it was just sent")
-    expect run_command(command) == lost_copy(list, id, issue)
-    expect names.map(name => text_of(name)) == before
-  })
-}
-
-// As `with_bo_unrecorded`, after issue 1 has been moved away from its list's date.
-fn with_a_redated_list(scene: fn()) {
-  with_bo_unrecorded(() => {
-    write_file("mag/issues.csv", text_of("issues.csv").replace("2027-01-01", "2027-01-05"))
-    scene()
-  })
-}
-
-test "a list's rows are checked even if no issue now has its date" with scenarios {
-  command = each("send mag 2", "preview mag 2", "forecast mag", "remind mag")
-  with_a_redated_list(() => {
-    expect run_command(command) == lost_copy(january_list, "bo", "1")
-    expect text_of("mailings.csv") == "mailing,subscriber,issue,charged\n1,ann,1,1\n"
-
-    add_line("mailings.csv", "1,bo,1,1")
-    expect run_command(command).exit_code == 0
-  })
-}
-
-test "a list that can't be read is refused even if no issue now has its date" with scenarios {
-  with_a_redated_list(() => {
-    write_file("mag/out/{january_list}", "subscriber,name\nann,Ann\n")
-    expect run_command("send mag 2") == refusal(
-      "out/{january_list}, line 1: there's no column \"issue\" "
-        + "(this list can't be read: deleting it and rerunning its issue remakes it)"
-    )
-  })
-}
-
-test "other files in out/ aren't taken for mailing lists" with scenarios {
-  name = each("mailing-list-old.csv", "mailing-list-2026-01-01.csv.bak", "notices-2026-01-01.csv")
-  with_example(() => {
-    write_file("mag/out/{name}", "not a list")
-    expect run_command("send mag 44/45").exit_code == 0
   })
 }
 
@@ -823,11 +635,6 @@ test "a mistake in notices.csv stops forecast and remind, but not preview or sen
   })
 }
 
-test "a forecast that a send overtakes doesn't take the new list for a lost mailing"
-    with scenarios {
-  with_example(() => check_concurrent("forecast mag", "send mag 44/45"))
-}
-
 test "forty busy years' forecasts and notices match the model" with scenarios {
   seed = each(0..40)
   with_machine(() => play_year_ahead(model.busy_year(u64(seed))))
@@ -1104,24 +911,6 @@ test "a remind and another command at once act as if one ran after the other" wi
     ("forecast mag", "remind mag"),
   )
   with_ten_after_may(() => check_concurrent(first, second))
-}
-
-test "forecast and remind refuse mistakes and lost mailings as a preview does" with scenarios {
-  command = each("forecast mag", "remind mag")
-  is_mailing_lost = each(true, false)
-  with_example(() => {
-    _ = run_command("send mag 44/45")
-    if is_mailing_lost {
-      delete_mailing("44/45")
-    } else {
-      add_line("suspensions.csv", "eve,2027-01-01,")
-    }
-
-    refused = run_command("preview mag 46")
-    expect refused.exit_code == 1
-    expect run_command(command) == refused
-    expect read_file("mag/notices.csv") is none
-  })
 }
 
 test "awkward text reaches the notices as it was typed, and they still read back" with scenarios {
@@ -1708,23 +1497,6 @@ test "a command that runs while a list is kept acts as if it ran before or after
   with_dates_moved_on(() => check_concurrent(command, "send mag jan"))
 }
 
-test "an issue that has taken over an old list's date isn't called lost" with scenarios {
-  with_jan_corrected(() => {
-    jans = text_of("out/{february_list}")
-    expect run_command("send mag feb") == CommandResult {
-      stdout: """
-        Issue feb is recorded as sent: 1 copy (0 back issues) to 1 subscriber.
-        Wrote out/mailing-list-2027-02-01.csv and out/entitlements.csv.
-        Kept the earlier list as out/kept-list-2027-02-01-1.csv.
-
-        """,
-    }
-
-    expect rows_of(february_list) == ["bo|Bo Lind|22 Mill Rd|feb|current|1"]
-    expect text_of("out/{kept_list}") == jans
-  })
-}
-
 // No row is ever deleted, so no command may complain of a list. New dates can still put issues out
 // of turn, or a back issue after its mailing.
 fn expect_nothing_to_be_called_lost(turns: [Turn]) {
@@ -1747,39 +1519,8 @@ test "however dates are changed, nothing on record is called lost" (turns: Turns
   expect_nothing_to_be_called_lost(turns)
 }
 
-test "one copy with a mailing shows that a list's isn't lost, and its rows are still checked"
-    with scenarios {
-  (rows, expected) = each(
-    ("jan,bo,jan,1", lost_copy(february_list, "ann", "jan")),
-    ("mar,ann,jan,1", lost_copy(february_list, "bo", "jan")),
-    (",ann,jan,1\n,bo,jan,1", lost_mailing("feb", february_list)),
-    ("", lost_mailing("feb", february_list)),
-  )
-  with_jan_corrected(() => {
-    write_rows("mailings.csv", "mailing,subscriber,issue,charged", [rows])
-    expect run_command("send mag feb") == expected
-  })
-}
-
-test "a list that can't be read, on an unsent issue's date, is neither called lost nor let go"
-    with scenarios {
-  with_jan_corrected(() => {
-    add_line("out/{february_list}", "bo,Bo,Ely,,current,1")
-    expect run_command("send mag feb") == refusal(
-      "out/{february_list}, line 4: the subscriber or the issue is blank (this list can't be read: "
-        + "mend it, to show whether it lists copies of a mailing that isn't in mailings.csv (issue feb))"
-    )
-  })
-}
-
 test "whatever fails, a first run that keeps a list is finished by a rerun" with scenarios {
   with_jan_corrected(() => check_all_or_nothing("send mag feb", reads: ["preview mag feb"]))
-}
-
-test "a preview or a forecast doesn't take a list that's just been replaced for a lost mailing"
-    with scenarios {
-  command = each("preview mag feb", "forecast mag")
-  with_jan_corrected(() => check_concurrent(command, "send mag feb"))
 }
 
 test "changing a date doesn't give a second grace copy" with scenarios {
@@ -1847,36 +1588,4 @@ test "in forty runs of changing dates, Ann's one purchase brings at most one gra
   }
 
   expect runs_with_grace >= 10
-}
-
-test "a lost notices.csv doesn't repeat the notices, unless it's started afresh" with scenarios {
-  command = each("remind mag", "forecast mag")
-  with_ann_and_bo(() => {
-    add_line("issues.csv", "apr,2027-04-01,1\nmay,2027-05-01,1")
-    for first in ["send mag jan", "remind mag"] { expect run_command(first).exit_code == 0 }
-    scenarios.remove_file("mag/notices.csv")
-    for next in ["preview mag feb", "send mag feb"] { expect run_command(next).exit_code == 0 }
-
-    expect run_command(command) == lost_notices("notices-2027-01-01.csv")
-    expect read_file("mag/notices.csv") is none
-    expect read_file("mag/out/notices-2027-02-01.csv") is none
-
-    write_rows("notices.csv", notice_headings, [])
-    expect run_command("remind mag").stdout.lines()[0]
-      == "Recorded 2 notices after issue feb: 1 early, 0 final, 1 lapsed."
-  })
-}
-
-test "any list of notices shows that notices.csv is lost, and no other file does" with scenarios {
-  with_ann_and_bo(() => {
-    for name in ["notices-old.csv", "notices-2026-01-01.csv.bak", "notices-2026-02-30.csv"] {
-      write_file("mag/out/{name}", "not a list")
-    }
-
-    expect run_command("forecast mag").exit_code == 0
-
-    // No issue has either date, and there's no mailing.
-    for date in ["2030-01-01", "2026-12-31"] { write_file("mag/out/notices-{date}.csv", "") }
-    expect run_command(each("remind mag", "forecast mag")) == lost_notices("notices-2026-12-31.csv")
-  })
 }

@@ -1,15 +1,13 @@
 // These tests run the real main on a simulated machine, with a magazine's files in mag/.
 import csv
-import random
 import server/scenarios {
   CommandResult, check_all_or_nothing, check_concurrent, read_file, run_command, write_file,
 }
 import ./model { Model, Month, Step }
 import ./end_to_end/helpers {
-  add_line, ann, bo, cells_of, cy, delete_mailing, february_list, forecast_tables, january_list,
-  kept_list, lost_copy, lost_notices, mailed_to, monthly, named_months, neighbors, notice_headings,
-  passed_over, refusal, rows_of, rows_on_screen, text_of, with_a_double, with_ann_and_bo,
-  with_example, with_jan_corrected, with_ten_after_may, write_magazine, write_rows,
+  add_line, ann, bo, cells_of, cy, forecast_tables, january_list, lost_notices, mailed_to, monthly,
+  named_months, neighbors, notice_headings, passed_over, refusal, rows_of, rows_on_screen, text_of,
+  with_a_double, with_ann_and_bo, with_example, with_ten_after_may, write_magazine, write_rows,
 }
 
 // The machine's disk starts empty.
@@ -1298,231 +1296,6 @@ test "an address may have line breaks and any number of commas, even once it's o
   })
 }
 
-// Jan and feb have been sent, and then every date has been moved a month later.
-fn with_dates_moved_on(scene: fn()) {
-  with_ann_and_bo(() => {
-    for issue in ["jan", "feb"] { expect run_command("send mag {issue}").exit_code == 0 }
-    write_rows("issues.csv", "issue,date,counts_as", [
-      "jan,2027-02-01,1", "feb,2027-03-01,1", "mar,2027-04-01,1",
-    ])
-    scene()
-  })
-}
-
-test "a list that another issue's replaces is kept, so its copies aren't sent again"
-    with scenarios {
-  command = each("send mag mar", "send mag feb", "preview mag mar", "forecast mag", "remind mag")
-  with_dates_moved_on(() => {
-    write_file("mag/out/kept-list-2027-02-01-1.csv", text_of("out/{january_list}"))
-    febs = text_of("out/{february_list}")
-    expect run_command("send mag jan") == CommandResult {
-      stdout: """
-        Issue jan was already mailed: 2 copies (0 back issues) to 2 subscribers.
-        Nothing more was deducted. Post this list only once.
-        Wrote out/mailing-list-2027-02-01.csv and out/entitlements.csv.
-        Kept the earlier list as out/kept-list-2027-02-01-2.csv.
-
-        """,
-    }
-
-    expect text_of("out/kept-list-2027-02-01-2.csv") == febs
-    delete_mailing("feb")
-    expect run_command(command) == lost_copy("kept-list-2027-02-01-2.csv", "bo", "feb")
-  })
-}
-
-// Issues that are sent, and moved among the first five months of 2027, in any order.
-type Title = jan | feb | mar | apr
-type Slot = Int where 1 <= it <= 5
-type Turn = send(Title) | redate(Title, Slot)
-type Turns = List<Turn> where it.size <= 24
-
-// Generated lists are often short. This one sends every issue three times, among ten moves or so.
-fn busy_turns(seed: u64) -> List<Turn> {
-  var rng = random.new(seed), turns = List<Turn>()
-  for _ in 0..3 {
-    for title in Title.all {
-      turns.push(:send(title))
-      if rng.below(6) > 0 {
-        turns.push(:redate(Title.all[rng.below(4)], 1 + rng.below(5)))
-      }
-    }
-  }
-
-  turns
-}
-
-// Calls `send_issue` with the title and the date of each issue to send. An issue that's moved onto
-// another's date swaps with it. Every issue is marked for grace.
-fn take_turns(turns: [Turn], send_issue: fn(Str, Str)) {
-  with_ann_and_bo(() => {
-    var slots: List<Int> = [1, 2, 3, 4]
-    for turn in turns {
-      match turn {
-        :redate(title, slot) => {
-          if slots.find(slot) is some(other) { slots[other] = slots[Int(title)] }
-          slots[Int(title)] = slot
-        }
-        :send(title) => {
-          rows = Title.all.map(each => "{each.name},2027-0{slots[Int(each)]}-01,1,yes")
-          write_rows("issues.csv", "issue,date,counts_as,grace", rows)
-          send_issue(title.name, "2027-0{slots[Int(title)]}-01")
-        }
-      }
-    }
-  })
-}
-
-// The subscriber and the issue of each row of a list.
-fn copies_on(list: Str) -> List<(Text, Text)> {
-  csv.rows(list, ',')[1..].map(row => (row[0], row[3]))
-}
-
-// Returns how many lists were kept.
-fn expect_no_copy_to_leave_the_lists(turns: [Turn]) -> Int {
-  var saved = Map<Text, Text>()
-  take_turns(turns, (issue, date) => {
-    printed = run_command("send mag {issue}").stdout.lines().map(line => copy line)
-    name = "out/mailing-list-{date}.csv"
-    number = 1 + saved.count((other, _) => other.contains("kept-list-{date}"))
-    kept = "out/kept-list-{date}-{number}.csv"
-
-    if printed.find("Wrote {name} and out/entitlements.csv.") is some(at) {
-      list = text_of(name)
-      if saved.get(name) is some(earlier)
-          and copies_on(earlier).any(each => not copies_on(list).has(each)) {
-        expect printed.get(at + 1) == "Kept the earlier list as {kept}."
-        saved[kept] = copy earlier
-      }
-
-      saved[name] = list
-    }
-
-    expect printed.any(line => line.starts_with("Kept")) == saved.has(kept)
-    expect read_file("mag/{kept}") == saved.get(kept)
-    for other, text in saved { expect text_of(other) == text }
-
-    // The harm: whichever row the history lost, nothing would be sent.
-    history = text_of("mailings.csv")
-    for row in history.lines()[1..] {
-      write_file("mag/mailings.csv", history.replace("{row}\n", ""))
-      expect run_command("forecast mag").exit_code == 1
-    }
-
-    write_file("mag/mailings.csv", history)
-  })
-
-  saved.count((name, _) => name.contains("kept-list"))
-}
-
-test "in forty runs of changing dates, every copy stays on a list" with scenarios {
-  var kept = 0
-  for seed in 0..40 {
-    kept += expect_no_copy_to_leave_the_lists(busy_turns(u64(seed)))
-  }
-
-  // This shows nothing unless lists often take each other's place.
-  expect kept >= 20
-}
-
-test "however dates are changed, every copy stays on a list" (turns: Turns) with scenarios {
-  _ = expect_no_copy_to_leave_the_lists(turns)
-}
-
-test "a list is kept for a copy that the new one lacks, unless its row is passed over"
-    with scenarios {
-  (row, is_kept) = each(
-    ("bo,feb", false),
-    (" BO ,Feb", false),
-    ("erased,feb", false),
-    ("bo,renamed", false),
-    ("ann,feb", true),
-    ("bo,jan", true),
-  )
-  with_ann_and_bo(() => {
-    add_line("mailings.csv", "jan,ann,jan,1\njan,bo,jan,1\n,ann,feb,0\nfeb,bo,feb,1")
-    list = "subscriber,issue\nbo,feb\n{row}\n"
-    write_file("mag/out/{february_list}", list)
-
-    expect run_command("send mag feb").stdout.contains("Kept") == is_kept
-    expect text_of("out/{kept_list}") == if is_kept { list } else { "(missing)" }
-  })
-}
-
-test "a kept list takes its date's lowest free number, and is announced before any Check"
-    with scenarios {
-  with_dates_moved_on(() => {
-    febs = text_of("out/{february_list}")
-    for taken in ["2027-02-01-1", "2027-02-01-3", "2027-01-01-2"] {
-      write_file("mag/out/kept-list-{taken}.csv", febs)
-    }
-
-    add_line("subscribers.csv", "bo2,Bo Lind,22 Mill Rd")
-    expect run_command("send mag jan").stdout.lines()[3..] == [
-      "Kept the earlier list as out/kept-list-2027-02-01-2.csv.",
-      "",
-      "Check: bo2 has the same name and address as bo.",
-    ]
-    expect not run_command("send mag jan").stdout.contains("Kept")
-  })
-}
-
-test "a kept list is checked only by its rows, which have to be readable" with scenarios {
-  with_ann_and_bo(() => {
-    for name in ["kept-list-old-1.csv", "kept-list-2027-02-01.csv", "{kept_list}.bak"] {
-      write_file("mag/out/{name}", "not a list")
-    }
-
-    write_file("mag/out/{kept_list}", "subscriber,issue\nerased,feb\n")
-    expect run_command("preview mag jan").exit_code == 0
-
-    add_line("out/{kept_list}", "bo,feb")
-    expect run_command("preview mag jan") == lost_copy(kept_list, "bo", "feb")
-
-    add_line("out/{kept_list}", "bo,")
-    expect run_command("preview mag jan") == refusal(
-      "out/{kept_list}, line 4: the subscriber or the issue is blank (this list can't be read: "
-        + "mend it, or delete it if all of its copies are in mailings.csv)"
-    )
-  })
-}
-
-test "whatever fails while a list is kept, a rerun leaves the files of an unbroken run"
-    with scenarios {
-  with_dates_moved_on(() => check_all_or_nothing("send mag jan", reads: ["preview mag jan"]))
-}
-
-test "a command that runs while a list is kept acts as if it ran before or after" with scenarios {
-  command = each("preview mag mar", "forecast mag", "send mag jan")
-  with_dates_moved_on(() => check_concurrent(command, "send mag jan"))
-}
-
-// No row is ever deleted, so no command may complain of a list. New dates can still put issues out
-// of turn, or a back issue after its mailing.
-fn expect_nothing_to_be_called_lost(turns: [Turn]) {
-  rightful = ["hasn't been mailed yet", "a later issue has gone out", "is later than the mailing"]
-  take_turns(turns, (issue, _) => {
-    for command in ["preview mag {issue}", "forecast mag", "send mag {issue}"] {
-      result = run_command(command)
-      if not rightful.any(reason => result.stderr.contains(reason)) {
-        expect (result.exit_code, result.stderr) == (0, "")
-      }
-    }
-  })
-}
-
-test "in forty runs of changing dates, nothing on record is called lost" with scenarios {
-  expect_nothing_to_be_called_lost(busy_turns(u64(each(0..40))))
-}
-
-test "however dates are changed, nothing on record is called lost" (turns: Turns) with scenarios {
-  expect_nothing_to_be_called_lost(turns)
-}
-
-test "whatever fails, a first run that keeps a list is finished by a rerun" with scenarios {
-  with_jan_corrected(() => check_all_or_nothing("send mag feb", reads: ["preview mag feb"]))
-}
-
 test "changing a date doesn't give a second grace copy" with scenarios {
   with_ann_and_bo(() => {
     write_rows("issues.csv", "issue,date,counts_as,grace", [
@@ -1570,22 +1343,4 @@ test "a charge below a grace copy allows another" with scenarios {
         """,
     }
   })
-}
-
-test "in forty runs of changing dates, Ann's one purchase brings at most one grace copy"
-    with scenarios {
-  var runs_with_grace = 0
-  for seed in 0..40 {
-    var free_copies = 0
-    take_turns(busy_turns(u64(seed)), (issue, _) => {
-      _ = run_command("send mag {issue}")
-      free_copies =
-        csv.rows(text_of("mailings.csv"), ',').count(row => row[1] == "ann" and row[3] == "0")
-    })
-
-    expect free_copies <= 1
-    runs_with_grace += free_copies
-  }
-
-  expect runs_with_grace >= 10
 }

@@ -1,10 +1,11 @@
-// `preview` and `send`, run through the real main on the files in example/. The tests in
-// end_to_end/ run it in the same way, with a file for each other subject.
+// The ordinary work of `preview` and `send`. These tests run the real main on a simulated machine,
+// with a magazine's files in mag/. So do those in end_to_end/, which has a file for each subject.
 import server/scenarios {
   CommandResult, check_all_or_nothing, check_concurrent, read_file, run_command, write_file,
 }
 import ./end_to_end/helpers {
-  add_line, january_list, passed_over, refusal, rows_of, text_of, with_example,
+  add_line, january_list, not_yet_mailed, passed_over, refusal, rows_of, text_of,
+  with_ann_and_bo_to_may, with_example,
 }
 
 // The machine's disk starts empty.
@@ -40,8 +41,7 @@ test "a preview shows the list and the entitlements, and records nothing" with s
 test "each mistake has a message and an exit code" with scenarios {
   with_example(() => {
     expect run_command("preview mag 99") == refusal("there's no issue 99 in issues.csv")
-    expect run_command("preview mag 47")
-      == refusal("issue 44/45 hasn't been mailed yet: send it first, or add it to mailings.csv")
+    expect run_command("preview mag 47") == not_yet_mailed("44/45")
     expect run_command("preview mag").exit_code == 2
     expect run_command("preview elsewhere 43") == CommandResult {
       exit_code: 3,
@@ -139,6 +139,26 @@ test "an issue that's dated before the last mailing, but never had its own, isn'
     expect run_command("{command} mag 46") == passed_over("46")
     expect text_of("mailings.csv") == history
     expect read_file("mag/out/mailing-list-2026-03-01.csv") is none
+  })
+}
+
+test "the earliest of the issues that would be skipped is named" with scenarios {
+  with_ann_and_bo_to_may(() => { expect run_command("send mag mar") == not_yet_mailed("jan") })
+}
+
+test "an issue that went to nobody is refused once a later one has gone out" with scenarios {
+  with_ann_and_bo_to_may(() => {
+    add_line("suspensions.csv", "ann,2027-01-01,2027-01-01\nbo,2026-12-20,2027-01-15")
+    expect run_command("send mag jan") == CommandResult {
+      stdout: """
+        Issue jan has nobody to go to, so nothing was recorded and there's no list.
+        Wrote out/entitlements.csv.
+
+        """,
+    }
+
+    add_line("mailings.csv", "feb,ann,feb,1\nfeb,bo,feb,1")
+    expect run_command("preview mag jan") == passed_over("jan")
   })
 }
 

@@ -4,7 +4,7 @@ import server/scenarios { CommandResult, read_file, run_command, write_file }
 import ../main { with_machine }
 import ../model { Model, Month, Step }
 import ./helpers {
-  forecast_tables, lost_notices, passed_over, refusal, rows_of, rows_on_screen, text_of,
+  forecast_tables, lost_notices, not_yet_mailed, passed_over, rows_of, rows_on_screen, text_of,
 }
 
 fn write_files_of(magazine: Model) {
@@ -74,7 +74,7 @@ fn refusal_of(magazine: Model, month: Month) -> CommandResult? {
   }
 
   skipped = try magazine.skipped_by(month)
-  refusal("issue {skipped} hasn't been mailed yet: send it first, or add it to mailings.csv")
+  not_yet_mailed("{skipped}")
 }
 
 fn expect_send(edit magazine: Model, month: Month) {

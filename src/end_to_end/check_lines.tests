@@ -1,7 +1,7 @@
 // The Check lines that end `preview` and `send`.
 import server/scenarios { CommandResult, run_command }
 import ../main { with_machine }
-import ./helpers { ann, bo, cy, monthly, refusal, with_a_double, write_magazine }
+import ./helpers { ann, bo, cy, monthly, not_yet_mailed, with_a_double, write_magazine }
 
 test "a first run names whoever misses the issue because their renewal starts later"
     with scenarios {
@@ -96,8 +96,7 @@ test "repeated people come last, in the file's order, each with their first id" 
       "Check: x has the same name and address as z.",
     ].join("\n")
 
-    expect run_command("{command} mag 3")
-      == refusal("issue 2 hasn't been mailed yet: send it first, or add it to mailings.csv")
+    expect run_command("{command} mag 3") == not_yet_mailed("2")
     expect run_command("{command} mag 1").stdout.ends_with(
       "\n\nCheck: this issue is still due to 1 subscriber, as a back issue.\n{repeats}\n"
     )

@@ -113,6 +113,14 @@ pub fn with_ann_and_bo(scene: fn()) {
   })
 }
 
+// The same, with a calendar that goes on to May.
+pub fn with_ann_and_bo_to_may(scene: fn()) {
+  with_ann_and_bo(() => {
+    write_rows("issues.csv", "issue,date,counts_as", named_months(1, 5))
+    scene()
+  })
+}
+
 // Jan was sent while it had feb's date, and that's been corrected since.
 pub fn with_jan_corrected(scene: fn()) {
   with_ann_and_bo(() => {
@@ -156,6 +164,10 @@ pub fn with_ten_after_may(scene: fn()) {
 
 pub fn refusal(message: Str) -> CommandResult {
   CommandResult { exit_code: 1, stderr: "mailing: {message}\n" }
+}
+
+pub fn not_yet_mailed(issue: Str) -> CommandResult {
+  refusal("issue {issue} hasn't been mailed yet: send it first, or add it to mailings.csv")
 }
 
 pub fn passed_over(issue: Str) -> CommandResult {

@@ -3,8 +3,9 @@ import server/scenarios { CommandResult, check_concurrent, read_file, run_comman
 import ../main { with_machine }
 import ./helpers {
   add_line, ann, bo, delete_mailing, february_list, january_list, kept_list, list_headings,
-  lost_copy, lost_mailing, lost_notices, monthly, notice_headings, refusal, rows_of, text_of,
-  with_ann_and_bo, with_example, with_jan_corrected, write_magazine, write_rows,
+  lost_copy, lost_mailing, lost_notices, monthly, named_months, notice_headings, refusal, rows_of,
+  text_of, with_ann_and_bo, with_ann_and_bo_to_may, with_example, with_jan_corrected,
+  write_magazine, write_rows,
 }
 
 // The example's issues that have yet to be sent, each with the name of its list.
@@ -14,13 +15,17 @@ const coming: List<(Text, Text)> = [
   ("47", "mailing-list-2027-04-01.csv"),
 ]
 
+fn write_january_list(rows: Str) {
+  write_file("mag/out/{january_list}", "{list_headings}{rows}")
+}
+
 // Issue 1 was posted to Ann and Bo, but only Ann's copy is in the history.
 fn with_bo_unrecorded(scene: fn()) {
   with_machine(() => {
     write_magazine(monthly(2), [ann, bo], ["S1,ann,2027-01-01,6", "S2,bo,2027-01-01,6"], mailings: [
       "1,ann,1,1",
     ])
-    write_file("mag/out/{january_list}", "{list_headings}{ann},1,current,1\r\n{bo},1,current,1\r\n")
+    write_january_list("{ann},1,current,1\r\n{bo},1,current,1\r\n")
     scene()
   })
 }
@@ -73,7 +78,7 @@ test "a mailing that was sent by mistake can be undone, and an empty list is no 
     if is_list_deleted {
       scenarios.remove_file("mag/out/{january_list}")
     } else {
-      write_file("mag/out/{january_list}", list_headings)
+      write_january_list("")
     }
 
     expect run_command("send mag 44/45") == first_run
@@ -129,6 +134,32 @@ test "one copy with a mailing shows that a list's isn't lost, and its rows are s
   })
 }
 
+test "a list's mailing is lost if its copies are on record only as sent by hand" with scenarios {
+  with_ann_and_bo_to_may(() => {
+    add_line("mailings.csv", ",ann,jan,1\n,bo,jan,1")
+    write_january_list("{ann},jan,current,1\r\n{bo},jan,current,1\r\n")
+    expect run_command("forecast mag") == lost_mailing("jan", january_list)
+  })
+}
+
+test "a list with nothing below its headings isn't a lost mailing, but a row of commas is enough"
+    with scenarios {
+  nothing = each("", "\r\n\r\n")
+  with_ann_and_bo_to_may(() => {
+    write_january_list(",,,,,\r\n")
+    expect run_command("send mag jan") == lost_mailing("jan", january_list)
+
+    write_january_list(nothing)
+    expect run_command("send mag jan") == CommandResult {
+      stdout: """
+        Issue jan is recorded as sent: 2 copies (0 back issues) to 2 subscribers.
+        Wrote out/mailing-list-2027-01-01.csv and out/entitlements.csv.
+
+        """,
+    }
+  })
+}
+
 // ## A lost copy
 
 test "a copy whose row has been deleted from the history isn't sent again" with scenarios {
@@ -174,6 +205,23 @@ test "a list's row is passed over once its subscriber has been erased" with scen
       stdout: """
         Issue 2 is recorded as sent: 1 copy (0 back issues) to 1 subscriber.
         Wrote out/mailing-list-2027-02-01.csv and out/entitlements.csv.
+
+        """,
+    }
+  })
+}
+
+test "an erased subscriber's row doesn't get a list kept, and an address isn't a hidden row"
+    with scenarios {
+  moved = "bo,Bo Lind,\"Flat 2, Mill House, 22 Mill Rd,\nCorby, Northants, NN17, UK\""
+  with_machine(() => {
+    write_magazine(named_months(1, 5), [moved], ["s2,bo,2027-01-01,4"], mailings: ["jan,bo,jan,1"])
+    write_january_list("{ann},jan,current,1\r\n{moved},jan,current,1\r\n")
+    expect run_command("send mag jan") == CommandResult {
+      stdout: """
+        Issue jan was already mailed: 1 copy (0 back issues) to 1 subscriber.
+        Nothing more was deducted. Post this list only once.
+        Wrote out/mailing-list-2027-01-01.csv and out/entitlements.csv.
 
         """,
     }
@@ -249,6 +297,23 @@ test "a list that can't be read, on an unsent issue's date, is neither called lo
   })
 }
 
+test "an unreadable list on an unsent issue's date may be deleted only if it's a single line"
+    with scenarios {
+  (rest, advice) = each(
+    ("\r\n", "deleting it and rerunning issue jan remakes it"),
+    (
+      "\r\nann,jan\r\n",
+      "mend it, to show whether it lists copies of a mailing that isn't in mailings.csv (issue jan)",
+    ),
+  )
+  with_ann_and_bo(() => {
+    write_file("mag/out/{january_list}", concat(["subscriber,issue", [0xe9], rest]))
+    expect run_command("send mag jan") == refusal(
+      "out/{january_list}: save this file as CSV in UTF-8 (this list can't be read: {advice})"
+    )
+  })
+}
+
 test "other files in out/ aren't taken for mailing lists" with scenarios {
   name = each("mailing-list-old.csv", "mailing-list-2026-01-01.csv.bak", "notices-2026-01-01.csv")
   with_example(() => {
@@ -278,8 +343,7 @@ test "a preview or a forecast doesn't take a list that's just been replaced for 
 
 test "a lost notices.csv doesn't repeat the notices, unless it's started afresh" with scenarios {
   command = each("remind mag", "forecast mag")
-  with_ann_and_bo(() => {
-    add_line("issues.csv", "apr,2027-04-01,1\nmay,2027-05-01,1")
+  with_ann_and_bo_to_may(() => {
     for first in ["send mag jan", "remind mag"] { expect run_command(first).exit_code == 0 }
     scenarios.remove_file("mag/notices.csv")
     for next in ["preview mag feb", "send mag feb"] { expect run_command(next).exit_code == 0 }
@@ -291,6 +355,25 @@ test "a lost notices.csv doesn't repeat the notices, unless it's started afresh"
     write_rows("notices.csv", notice_headings, [])
     expect run_command("remind mag").stdout.lines()[0]
       == "Recorded 2 notices after issue feb: 1 early, 0 final, 1 lapsed."
+  })
+}
+
+test "a list of notices isn't read back, so those that notices.csv lacks come again"
+    with scenarios {
+  with_ann_and_bo_to_may(() => {
+    add_line("mailings.csv", "jan,ann,jan,1\njan,bo,jan,1\nfeb,bo,feb,1")
+    write_rows("notices.csv", notice_headings, [])
+    write_file(
+      "mag/out/notices-2027-01-01.csv",
+      "\u{feff}subscriber,name,address,notice,ends_with\r\n{ann},final,jan\r\n{bo},early,apr\r\n",
+    )
+    expect run_command("remind mag") == CommandResult {
+      stdout: """
+        Recorded 2 notices after issue feb: 1 early, 0 final, 1 lapsed.
+        Wrote out/notices-2027-02-01.csv.
+
+        """,
+    }
   })
 }
 

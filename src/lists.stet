@@ -19,7 +19,7 @@ pub data Findings { first_lost: ListedCopy? = none, mailings: List<Date?> = [] }
 // It fails if the list can't be read.
 pub fn Checker.look_up(self, list: Sheet) -> Findings {
   var findings = Findings {}
-  list.each_row<ListedCopy>(row => {
+  list.each_report_row<ListedCopy>(row => {
     if row.subscriber.is_blank() or row.issue.is_blank() {
       fail BadRow { message: "the subscriber or the issue is blank" }
     }
@@ -39,7 +39,7 @@ pub fn Checker.look_up(self, list: Sheet) -> Findings {
     } else if findings.first_lost is none {
       findings.first_lost = listed
     }
-  }, is_report: true)
+  })
 
   findings
 }

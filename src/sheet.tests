@@ -27,6 +27,10 @@ test "a mistake names its file and line" {
   expect read_stock([0xe9]) == "stock.csv: save this file as CSV in UTF-8"
 }
 
+test "a heading can't be repeated, however it's spelled" {
+  expect read_stock("item,count,{each("item", " ITEM")}\n").starts_with("stock.csv, line 1: ")
+}
+
 fn appended_to(text: Str, rows: [Stock]) -> Text {
   Sheet { name: "stock.csv", bytes: text.bytes }.text_to_append<Stock>(rows)
 }

@@ -12,7 +12,7 @@ import ./notices { Register }
 import ./records { Records, notice_header, read_register, text_for_notices, with_new_notices }
 import ./reports
 import ./rules
-import ./sheet { Mistake, Sheet }
+import ./sheet { Mistake }
 
 // Builds a magazine issue's mailing list, and works out what each subscriber is still owed.
 // FOLDER has issues.csv, subscribers.csv, subscriptions.csv, suspensions.csv and mailings.csv.
@@ -72,19 +72,19 @@ fn run(command: Command) {
 // adds a name, so a failure stands only if the names are still the same.
 fn without_lock<E>(place: Path, command: fn([Text]) -> Text fails E) -> Text {
   loop {
-    saved_reports = folder.report_names(place)
-    return command(saved_reports) catch e {
-      if folder.report_names(place) == saved_reports { fail e }
+    report_names = folder.report_names(place)
+    return command(report_names) catch e {
+      if folder.report_names(place) == report_names { fail e }
       continue
     }
   }
 }
 
-fn preview(place: Path, saved_reports: [Text], issue: Str) -> Text {
+fn preview(place: Path, report_names: [Text], issue: Str) -> Text {
   claim never uses files except [files.read]
 
   var books = folder.read_records(place).read_books()
-  check_lists(place, saved_reports, books)
+  lists.refuse_lost_copies(place, report_names, books)
   current = issue_named(books, issue)
   mailing = current.date
   is_rerun = books.is_on_record(mailing)
@@ -102,7 +102,7 @@ fn send(place: Path, issue: Str) -> Text {
   // The records are read once, under the lock, and a rerun adds nothing to them.
   claim folder.read_records.calls.size <= 1 and folder.add_to_history.calls.size <= 1
   claim before folder.read_records(_) { folder.lock returned _ }
-  claim before folder.add_to_history(_, _, _) { check_lists returned _ }
+  claim before folder.add_to_history(_, _, _) { lists.refuse_lost_copies returned _ }
   claim before folder.add_to_history(_, _, text) {
     text.is_empty()
       or any Records.read_books(_) returned found {
@@ -123,13 +123,13 @@ fn send(place: Path, issue: Str) -> Text {
   }
 
   claim if succeeds { save_reports returned _ }
-  claim before save_reports(_, _, date) { keep_earlier_list(mailing: date) returned _ }
+  claim before save_reports(_, _, date) { lists.keep_earlier_list(mailing: date) returned _ }
 
   _lock = folder.lock(place)
   records = folder.read_records(place)
   var books = records.read_books()
-  saved_reports = folder.report_names(place)
-  check_lists(place, saved_reports, books)
+  report_names = folder.report_names(place)
+  lists.refuse_lost_copies(place, report_names, books)
   current = issue_named(books, issue)
   mailing = current.date
   is_rerun = books.is_on_record(mailing)
@@ -139,7 +139,7 @@ fn send(place: Path, issue: Str) -> Text {
   folder.add_to_history(place, records.mailings, new_rows)
 
   (kept, written) = {
-    moved = keep_earlier_list(place, saved_reports, books, mailing)
+    moved = lists.keep_earlier_list(place, report_names, books, mailing)
     (moved, save_reports(place, books, mailing))
   } catch e {
     if books.is_on_record(mailing) {
@@ -162,15 +162,15 @@ fn send(place: Path, issue: Str) -> Text {
   "{outcome}\nWrote {written}.\n{kept_line}{checks.after_run(books, current, is_rerun)}"
 }
 
-fn show_forecast(place: Path, saved_reports: [Text]) -> Text {
+fn show_forecast(place: Path, report_names: [Text]) -> Text {
   claim never uses files except [files.read]
 
   records = folder.read_records(place)
   saved_notices = folder.read_notices(place)
   books = records.read_books()
   var register = read_register(saved_notices, books)
-  check_lists(place, saved_reports, books)
-  check_notice_lists(saved_reports, saved_notices)
+  lists.refuse_lost_copies(place, report_names, books)
+  lists.refuse_lost_notices(report_names, saved_notices)
   ahead = Forecast.new(books)
   register.remind(books, ahead)
 
@@ -185,8 +185,8 @@ fn remind(place: Path) -> Text {
   claim folder.read_notices.calls.size <= 1 and folder.add_to_notices.calls.size <= 1
   claim before folder.read_records(_) { folder.lock returned _ }
   claim before folder.read_notices(_) { folder.lock returned _ }
-  claim before folder.add_to_notices(_, _, _) { check_lists returned _ }
-  claim before folder.add_to_notices(_, saved, _) { check_notice_lists(_, saved) returned _ }
+  claim before folder.add_to_notices(_, _, _) { lists.refuse_lost_copies returned _ }
+  claim before folder.add_to_notices(_, saved, _) { lists.refuse_lost_notices(_, saved) returned _ }
 
   // The list is of the latest mailing, from just the notices that are now on disk.
   claim before save_notice_list(_, books, _, date) { books.latest_mailing() == date }
@@ -205,9 +205,9 @@ fn remind(place: Path) -> Text {
   saved_notices = folder.read_notices(place)
   books = records.read_books()
   var register = read_register(saved_notices, books)
-  saved_reports = folder.report_names(place)
-  check_lists(place, saved_reports, books)
-  check_notice_lists(saved_reports, saved_notices)
+  report_names = folder.report_names(place)
+  lists.refuse_lost_copies(place, report_names, books)
+  lists.refuse_lost_notices(report_names, saved_notices)
   ahead = Forecast.new(books)
   mailing = ahead.latest_mailing
     else fail Mistake { message: "there's no mailing in mailings.csv yet: send an issue first" }
@@ -244,113 +244,7 @@ fn save_notice_list(place: Path, books: Books, register: Register, mailing: Date
   }
 
   list = reports.notice_list(books, register, mailing).for_spreadsheet()
-  folder.save_report(place, "notices-{mailing}.csv", list)
-}
-
-// Notices are listed only once they're in notices.csv. So a list shows that a missing file has been
-// lost, and that going on would give its notices again.
-fn check_notice_lists(saved_reports: [Text], saved_notices: Sheet?) {
-  if saved_notices is not none { return }
-  earliest = saved_reports.filter_map(name => list_date("notices-", name)).min() else return
-  fail Mistake {
-    message: "notices.csv is missing, but out/notices-{earliest}.csv lists notices that were given: "
-      + "restore notices.csv, or create it with only its headings ({notice_header()}) "
-      + "to start afresh",
-  }
-}
-
-// A list is named by its date, since an issue's name, such as 44/45, may not suit a file.
-fn list_name(mailing: Date) -> Text { "mailing-list-{mailing}.csv" }
-
-// Returns none unless the file's name is the prefix and then DATE.csv.
-fn list_date(prefix: Str, file_name: Str) -> Date? {
-  rest = try file_name.strip_prefix(prefix)
-  Date.parse(try rest.strip_suffix(".csv"))
-}
-
-fn kept_list_name(date: Date, number: Int) -> Text { "kept-list-{date}-{number}.csv" }
-
-fn is_kept_list(file_name: Str) -> Bool {
-  rest = file_name.strip_prefix("kept-list-")?.strip_suffix(".csv") else return false
-  (date, some(number)) = rest.cut_last('-') else return false
-  Date.parse(date) is not none and number.to_u64() is not none
-}
-
-// A list is written only from what's on record. So a mailing or a copy that's only on a list shows
-// that the history has lost rows, and that going on would send those copies again.
-fn check_lists(place: Path, saved_reports: [Text], books: Books) {
-  checker = lists.Checker.new(books)
-  for file_name in saved_reports {
-    if list_date("mailing-list-", file_name) is some(date) {
-      check_mailing_list(checker, folder.read_report(place, file_name), books, date)
-    } else if is_kept_list(file_name) {
-      check_kept_list(checker, folder.read_report(place, file_name))
-    }
-  }
-}
-
-// Dates can change, so the list may be another issue's than the one that has its date today, if any
-// does. A list of no copies, as earlier versions wrote, shows nothing.
-fn check_mailing_list(checker: lists.Checker, list: Sheet, books: Books, date: Date) {
-  issue = books.calendar.names.get(date)
-  its_issue = if issue is some(name) { "issue {name}" } else { "its issue" }
-  may_be_lost =
-    issue is not none and not books.is_on_record(date) and not reports.has_only_headings(list.bytes)
-  lost_mailing = "lists copies of a mailing that isn't in mailings.csv ({its_issue})"
-
-  findings = checker.look_up(list) catch e {
-    advice = if may_be_lost {
-      "mend it, to show whether it {lost_mailing}"
-    } else {
-      "deleting it and rerunning {its_issue} remakes it"
-    }
-
-    fail Mistake { message: "{e.message} (this list can't be read: {advice})" }
-  }
-
-  if may_be_lost and findings.mailings.all(mailing => mailing is none) {
-    fail Mistake {
-      message: "{list.name} {lost_mailing}: "
-        + "if they were posted, put their rows back, and otherwise delete that list",
-    }
-  }
-
-  if findings.first_lost is some(lost) { fail lost_copy_on(list, lost) }
-}
-
-// A kept list's date says nothing of its mailing, and no rerun can remake it.
-fn check_kept_list(checker: lists.Checker, list: Sheet) {
-  findings = checker.look_up(list) catch e {
-    fail Mistake {
-      message: "{e.message} (this list can't be read: "
-        + "mend it, or delete it if all of its copies are in mailings.csv)",
-    }
-  }
-
-  if findings.first_lost is some(lost) { fail lost_copy_on(list, lost) }
-}
-
-fn lost_copy_on(list: Sheet, lost: lists.ListedCopy) -> Mistake {
-  Mistake {
-    message: "{list.name} lists a copy that isn't in mailings.csv "
-      + "(subscriber {lost.subscriber}, issue {lost.issue}): "
-      + "if it was posted, put its row back, and otherwise delete it from that list",
-  }
-}
-
-// Moves aside the list that this mailing's is about to replace, if it has a copy that's on record
-// with another mailing or with none, and returns its new name. A rename is one step, so a rerun
-// after a crash can't keep it twice.
-fn keep_earlier_list(place: Path, saved_reports: [Text], books: Books, mailing: Date) -> Text? {
-  name = list_name(mailing)
-  if not saved_reports.has(name) or not books.is_on_record(mailing) { return none }
-
-  findings = lists.Checker.new(books).look_up(folder.read_report(place, name))
-  if findings.mailings.all(each => each == mailing) { return none }
-
-  var number = 1
-  while saved_reports.has(kept_list_name(mailing, number)) { number += 1 }
-  folder.rename_report(place, name, kept_list_name(mailing, number))
+  folder.save_report(place, lists.notice_list_name(mailing), list)
 }
 
 // Returns the names of the files.
@@ -371,7 +265,7 @@ fn save_reports(place: Path, books: Books, mailing: Date) -> Text {
   var written = List<Text>()
   if books.is_on_record(mailing) {
     list = reports.mailing_list(books, mailing).for_spreadsheet()
-    written.push(folder.save_report(place, list_name(mailing), list))
+    written.push(folder.save_report(place, lists.mailing_list_name(mailing), list))
   }
 
   owed = reports.entitlements(books).for_spreadsheet()

@@ -224,6 +224,3 @@ pub fn Report.for_spreadsheet(self) -> Text {
   for row in @rows { writer.write_row(row) }
   "\u{feff}{writer.take_text()}"
 }
-
-// Takes a file that `for_spreadsheet` wrote, whose headings are one line.
-pub fn has_only_headings(saved_report: [u8]) -> Bool { not saved_report.trim().has('\n') }

@@ -80,7 +80,12 @@ test "a kept list takes its date's lowest free number, and is announced before a
 
 test "a kept list is checked only by its rows, which have to be readable" with scenarios {
   with_ann_and_bo(() => {
-    for name in ["kept-list-old-1.csv", "kept-list-2027-02-01.csv", "{kept_list}.bak"] {
+    for name in [
+      "kept-list-old.csv",
+      "kept-list-old-1.csv",
+      "kept-list-2027-02-01.csv",
+      "{kept_list}.bak",
+    ] {
       write_file("mag/out/{name}", "not a list")
     }
 

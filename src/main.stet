@@ -4,7 +4,7 @@ import system
 import time { Date }
 import ./account { Issue }
 import ./books { Books, PassedOver, SkippedIssue }
-import ./checks
+import ./warnings
 import ./folder
 import ./forecast { Forecast }
 import ./lists
@@ -25,7 +25,7 @@ type Command =
 Command is cli.Cli
 
 // A list is written only after what it lists is on record, so a crash can't leave one that isn't.
-claim before save_reports(_, _, _) { folder.add_to_history returned _ }
+claim before save_mailing_reports(_, _, _) { folder.add_to_history returned _ }
 claim before save_notice_list(_, _, _, _) { folder.add_to_notices returned _ }
 
 claim never uses files except [
@@ -37,10 +37,10 @@ claim never uses files except [
   folder.rename_report,
 ]
 
-claim never uses folder.save_report except [save_reports, save_notice_list]
+claim never uses folder.save_report except [save_mailing_reports, save_notice_list]
 claim never uses folder.rename_report except [send]
 claim never uses folder.add_to_history except [send]
-claim never uses save_reports except [send]
+claim never uses save_mailing_reports except [send]
 claim never uses folder.add_to_notices except [remind]
 claim never uses save_notice_list except [remind]
 claim never uses folder.read_notices except [show_forecast, remind]
@@ -85,17 +85,17 @@ fn preview(place: Path, report_names: [Text], issue: Str) -> Text {
 
   var books = folder.read_records(place).read_books()
   lists.refuse_lost_copies(place, report_names, books)
-  current = issue_named(books, issue)
+  current = requested_issue(books, issue)
   mailing = current.date
   is_rerun = books.is_on_record(mailing)
   status = if is_rerun { "was already mailed:" } else { "would send" }
   mail(edit books, mailing)
 
   [
-    "Issue {issue} {status} {reports.summary(books, mailing)}. Nothing was changed.\n",
+    "Issue {issue} {status} {reports.mailing_summary(books, mailing)}. Nothing was changed.\n",
     reports.mailing_list(books, mailing).for_screen(),
     reports.entitlements(books).for_screen(),
-  ].join("\n") + checks.after_run(books, current, is_rerun)
+  ].join("\n") + warnings.after_mailing(books, current, is_rerun)
 }
 
 fn send(place: Path, issue: Str) -> Text {
@@ -111,26 +111,28 @@ fn send(place: Path, issue: Str) -> Text {
   }
 
   // The reports are of the issue that was asked for, in just the books that are now on disk.
-  claim before save_reports(_, shown, date) { shown.calendar.find(issue)?.date == date }
-  claim before save_reports(_, shown, _) {
+  claim before save_mailing_reports(_, shown, date) { shown.calendar.find(issue)?.date == date }
+  claim before save_mailing_reports(_, shown, _) {
     any folder.read_records(_) returned found {
       any folder.add_to_history(_, history, text) returned _ {
         history == found.mailings
           and ((text.is_empty() and found.read_books() == shown)
-            or found.with_new_rows(text).read_books() == shown)
+            or found.with_new_mailing(text).read_books() == shown)
       }
     }
   }
 
-  claim if succeeds { save_reports returned _ }
-  claim before save_reports(_, _, date) { lists.keep_earlier_list(mailing: date) returned _ }
+  claim if succeeds { save_mailing_reports returned _ }
+  claim before save_mailing_reports(_, _, date) {
+    lists.keep_earlier_list(mailing: date) returned _
+  }
 
   _lock = folder.lock(place)
   records = folder.read_records(place)
   var books = records.read_books()
   report_names = folder.report_names(place)
   lists.refuse_lost_copies(place, report_names, books)
-  current = issue_named(books, issue)
+  current = requested_issue(books, issue)
   mailing = current.date
   is_rerun = books.is_on_record(mailing)
   mail(edit books, mailing)
@@ -140,7 +142,7 @@ fn send(place: Path, issue: Str) -> Text {
 
   (kept, written) = {
     moved = lists.keep_earlier_list(place, report_names, books, mailing)
-    (moved, save_reports(place, books, mailing))
+    (moved, save_mailing_reports(place, books, mailing))
   } catch e {
     if books.is_on_record(mailing) {
       Log.line("mailing: the mailing is on record, so run this command again to get its list")
@@ -149,7 +151,7 @@ fn send(place: Path, issue: Str) -> Text {
     fail e
   }
 
-  summary = reports.summary(books, mailing)
+  summary = reports.mailing_summary(books, mailing)
   outcome = if is_rerun {
     "Issue {issue} was already mailed: {summary}.\nNothing more was deducted. Post this list only once."
   } else if books.is_on_record(mailing) {
@@ -159,7 +161,7 @@ fn send(place: Path, issue: Str) -> Text {
   }
 
   kept_line = if kept is some(name) { "Kept the earlier list as {name}.\n" } else { "" }
-  "{outcome}\nWrote {written}.\n{kept_line}{checks.after_run(books, current, is_rerun)}"
+  "{outcome}\nWrote {written}.\n{kept_line}{warnings.after_mailing(books, current, is_rerun)}"
 }
 
 fn show_forecast(place: Path, report_names: [Text]) -> Text {
@@ -214,7 +216,7 @@ fn remind(place: Path) -> Text {
   is_rerun = register.is_on_record(mailing)
   register.remind(books, ahead)
 
-  check_line = checks.after_reminding(ahead)
+  check_line = warnings.after_reminding(ahead)
   if not register.is_on_record(mailing) {
     return "No notices are due {reports.after_issue(books, mailing)}.\n{check_line}"
   }
@@ -248,7 +250,7 @@ fn save_notice_list(place: Path, books: Books, register: Register, mailing: Date
 }
 
 // Returns the names of the files.
-fn save_reports(place: Path, books: Books, mailing: Date) -> Text {
+fn save_mailing_reports(place: Path, books: Books, mailing: Date) -> Text {
   claim before folder.save_report(_, name, text) {
     if name == "entitlements.csv" {
       text == reports.entitlements(books).for_spreadsheet()
@@ -273,7 +275,7 @@ fn save_reports(place: Path, books: Books, mailing: Date) -> Text {
   written.join(" and ")
 }
 
-fn issue_named(books: Books, issue: Str) -> Issue {
+fn requested_issue(books: Books, issue: Str) -> Issue {
   books.calendar.find(issue) else fail Mistake { message: "there's no issue {issue} in issues.csv" }
 }
 

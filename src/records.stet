@@ -69,7 +69,7 @@ pub fn Records.read_books(self) -> Books {
 // Returns the text to add to the past mailings, once `books` has made this mailing from these
 // records. It's read back first, so that the next run is sure to find the same books.
 pub fn Records.text_for_mailing(self, books: Books, mailing: Date) -> Text {
-  claim @with_new_rows(result).read_books() == books
+  claim @with_new_mailing(result).read_books() == books
 
   var rows = List<MailingRow>()
   for subscriber in books.subscribers {
@@ -85,7 +85,7 @@ pub fn Records.text_for_mailing(self, books: Books, mailing: Date) -> Text {
   }
 
   text = @mailings.text_to_append<MailingRow>(rows)
-  read_back = @with_new_rows(text).read_books() catch _ {
+  read_back = @with_new_mailing(text).read_books() catch _ {
     panic("the new mailing can't be read back")
   }
 
@@ -94,7 +94,7 @@ pub fn Records.text_for_mailing(self, books: Books, mailing: Date) -> Text {
 }
 
 // The records as the next run will find them, once `text` has been added to the past mailings.
-pub fn Records.with_new_rows(self, text: Str) -> Records {
+pub fn Records.with_new_mailing(self, text: Str) -> Records {
   claim result == Records { ..self, mailings: result.mailings }
   claim result.mailings.bytes == @mailings.bytes + text.bytes
 
@@ -107,7 +107,7 @@ pub fn read_register(saved: Sheet?, books: Books) -> Register {
   file = saved else return register
   positions = books.positions()
   file.each_row<NoticeRow>(row => {
-    mailing = issue_named(books.calendar, row.mailing).date
+    mailing = issue_in_cell(books.calendar, row.mailing).date
     at = positions.get(unicode.name_key(row.subscriber))
       else fail unknown_subscriber(row.subscriber)
     kind = Kind.from_name(unicode.name_key(row.notice))
@@ -206,8 +206,13 @@ fn Loader.add_suspension(edit self, row: SuspensionRow) {
 }
 
 fn Loader.add_delivery(edit self, row: MailingRow) {
-  issue = issue_named(@calendar, row.issue)
-  mailing: Date? = if row.mailing is some(name) { issue_named(@calendar, name).date } else { none }
+  issue = issue_in_cell(@calendar, row.issue)
+  mailing: Date? = if row.mailing is some(name) {
+    issue_in_cell(@calendar, name).date
+  } else {
+    none
+  }
+
   if mailing is some(date) and date < issue.date {
     fail bad_row("issue {row.issue} is later than the mailing that it went out with")
   }
@@ -219,7 +224,7 @@ fn Loader.add_delivery(edit self, row: MailingRow) {
   }
 }
 
-fn issue_named(calendar: Calendar, name: Str) -> Issue {
+fn issue_in_cell(calendar: Calendar, name: Str) -> Issue {
   calendar.find(name) else fail bad_row("there's no issue {name} in the calendar")
 }
 

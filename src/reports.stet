@@ -202,7 +202,7 @@ pub fn notice_summary(books: Books, register: Register, mailing: Date) -> Text {
 }
 
 // Such as "5 copies (2 back issues) to 3 subscribers".
-pub fn summary(books: Books, mailing: Date) -> Text {
+pub fn mailing_summary(books: Books, mailing: Date) -> Text {
   var copies = 0, back_issues = 0, recipients = 0
   for subscriber in books.subscribers {
     sent = subscriber.account.sent_with(mailing)

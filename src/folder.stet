@@ -1,7 +1,7 @@
 // The magazine's folder. No other module touches a file.
 import file_changes { Snapshot }
 import io
-import ./records { Records, with_new_notices }
+import ./records { NoticeFile, Records }
 import ./sheet { Sheet }
 
 // Keeps other runs from sending or reminding until the result is dropped.
@@ -18,41 +18,47 @@ pub fn read_records(folder: Path) -> Records {
   }
 }
 
-// There's no such file until the first notice has been recorded.
-pub fn read_notices(folder: Path) -> Sheet? {
-  read_sheet(folder, "notices.csv") catch io.Error { reason: :missing, .. } { return none }
+pub fn read_notices(folder: Path) -> NoticeFile {
+  name = "notices.csv"
+  found = read_sheet(folder, name) catch io.Error { reason: :missing, .. } {
+    return NoticeFile { sheet: Sheet { name, bytes: [] }, is_missing: true }
+  }
+
+  NoticeFile { sheet: found }
 }
 
 fn read_sheet(folder: Path, name: Str) -> Sheet {
   Sheet { name, bytes: io.read("{folder}/{name}") }
 }
 
-// Adds all of `text` to the past mailings or none of it, and returns once they're safely on disk.
-// It fails if somebody has edited the file since it was read as `mailings`.
 pub fn add_to_history(folder: Path, mailings: Sheet, text: Str) {
-  // The new rows go after exactly what was there before.
-  claim before Snapshot.replace_if_unchanged(seen, _, bytes) {
-    seen.bytes == mailings.bytes and bytes == mailings.bytes + text.bytes
-  }
+  claim before append(_, as_read, added) { as_read == mailings.bytes and added == text }
+  claim if succeeds { append returned _ }
+  claim never uses files except [append]
 
-  claim if succeeds and not text.is_empty() { Snapshot.replace_if_unchanged returned _ }
-  claim if succeeds and text.is_empty() { io.sync_parent returned _ }
-  claim never uses files except [Snapshot.replace_if_unchanged, io.sync_parent]
-
-  path: Path = "{folder}/mailings.csv"
-  if text.is_empty() {
-    // An earlier run may have been killed after it replaced the file, but before that was durable.
-    io.sync_parent(path)
-  } else {
-    Snapshot { bytes: mailings.bytes }.replace_if_unchanged(path, mailings.bytes + text.bytes)
-  }
+  append("{folder}/mailings.csv", mailings.bytes, text)
 }
 
-// As `add_to_history`, for notices.csv. It creates the file if `saved` says that there was none.
-pub fn add_to_notices(folder: Path, saved: Sheet?, text: Str) {
+pub fn add_to_notices(folder: Path, notices: NoticeFile, text: Str) {
+  claim before append(_, as_read, added) {
+    added == text
+      and if notices.is_missing { as_read is none } else { as_read == notices.sheet.bytes }
+  }
+
+  claim if succeeds { append returned _ }
+  claim never uses files except [append]
+
+  append("{folder}/notices.csv", if notices.is_missing { none } else { notices.sheet.bytes }, text)
+}
+
+// Adds all of `text` to a file or none of it, and returns once the file is safely on disk.
+// `as_read` is what the file held, or none if it was missing and is to be created. It fails if
+// somebody has changed the file since.
+fn append(path: Path, as_read: [u8]?, text: Str) {
+  // The new rows go after exactly what was there before.
   claim before Snapshot.replace_if_unchanged(seen, _, bytes) {
-    match saved {
-      some(file) => seen.bytes == file.bytes and bytes == file.bytes + text.bytes
+    match as_read {
+      some(earlier) => seen.bytes == earlier and bytes == earlier + text.bytes
       none => seen.bytes is none and bytes == text.bytes
     }
   }
@@ -61,12 +67,11 @@ pub fn add_to_notices(folder: Path, saved: Sheet?, text: Str) {
   claim if succeeds and text.is_empty() { io.sync_parent returned _ }
   claim never uses files except [Snapshot.replace_if_unchanged, io.sync_parent]
 
-  path: Path = "{folder}/notices.csv"
   if text.is_empty() {
+    // An earlier run may have been killed after it replaced the file, but before that was durable.
     io.sync_parent(path)
   } else {
-    bytes = with_new_notices(saved, text).bytes
-    Snapshot { bytes: saved?.bytes }.replace_if_unchanged(path, bytes)
+    Snapshot { bytes: as_read }.replace_if_unchanged(path, concat([as_read else [], text]))
   }
 }
 

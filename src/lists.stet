@@ -6,7 +6,7 @@ import time { Date }
 import unicode
 import ./books { Books }
 import ./folder
-import ./records { notice_header }
+import ./records { NoticeFile, notice_header }
 import ./sheet { BadRow, Mistake, Sheet }
 
 // ## Their names
@@ -66,8 +66,8 @@ pub fn refuse_lost_copies(place: Path, report_names: [Text], books: Books) {
 }
 
 // Fails if notices.csv is missing though notices have been listed. Those lists aren't read.
-pub fn refuse_lost_notices(report_names: [Text], saved_notices: Sheet?) {
-  if saved_notices is not none { return }
+pub fn refuse_lost_notices(report_names: [Text], notice_file: NoticeFile) {
+  if not notice_file.is_missing { return }
   earliest = report_names.filter_map(name => notice_list_date(name)).min() else return
   fail Mistake {
     message: "notices.csv is missing, "

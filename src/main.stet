@@ -9,7 +9,7 @@ import ./folder
 import ./forecast { Forecast }
 import ./lists
 import ./notices { Register }
-import ./records { Records, notice_header, read_register, text_for_notices, with_new_notices }
+import ./records { Records }
 import ./reports
 import ./rules
 import ./sheet { Mistake }
@@ -168,11 +168,11 @@ fn show_forecast(place: Path, report_names: [Text]) -> Text {
   claim never uses files except [files.read]
 
   records = folder.read_records(place)
-  saved_notices = folder.read_notices(place)
+  notice_file = folder.read_notices(place)
   books = records.read_books()
-  var register = read_register(saved_notices, books)
+  var register = notice_file.read_register(books)
   lists.refuse_lost_copies(place, report_names, books)
-  lists.refuse_lost_notices(report_names, saved_notices)
+  lists.refuse_lost_notices(report_names, notice_file)
   ahead = Forecast.new(books)
   register.remind(books, ahead)
 
@@ -196,20 +196,20 @@ fn remind(place: Path) -> Text {
     any folder.read_notices(_) returned found {
       any folder.add_to_notices(_, saved, text) returned _ {
         saved == found
-          and ((text.is_empty() and read_register(found, books) == shown)
-            or read_register(with_new_notices(found, text), books) == shown)
+          and ((text.is_empty() and found.read_register(books) == shown)
+            or found.with_new_notices(text).read_register(books) == shown)
       }
     }
   }
 
   _lock = folder.lock(place)
   records = folder.read_records(place)
-  saved_notices = folder.read_notices(place)
+  notice_file = folder.read_notices(place)
   books = records.read_books()
-  var register = read_register(saved_notices, books)
+  var register = notice_file.read_register(books)
   report_names = folder.report_names(place)
   lists.refuse_lost_copies(place, report_names, books)
-  lists.refuse_lost_notices(report_names, saved_notices)
+  lists.refuse_lost_notices(report_names, notice_file)
   ahead = Forecast.new(books)
   mailing = ahead.latest_mailing
     else fail Mistake { message: "there's no mailing in mailings.csv yet: send an issue first" }
@@ -221,8 +221,8 @@ fn remind(place: Path) -> Text {
     return "No notices are due {reports.after_issue(books, mailing)}.\n{check_line}"
   }
 
-  new_rows = if is_rerun { "" } else { text_for_notices(saved_notices, books, register, mailing) }
-  folder.add_to_notices(place, saved_notices, new_rows)
+  new_rows = if is_rerun { "" } else { notice_file.text_for_notices(books, register, mailing) }
+  folder.add_to_notices(place, notice_file, new_rows)
 
   written = save_notice_list(place, books, register, mailing) catch e {
     Log.line("mailing: the notices are on record, so run this command again to get their list")

@@ -8,6 +8,7 @@ import ./calendar { Calendar }
 import ./notices { Kind, Notice, Register }
 import ./sheet { BadRow, Sheet }
 
+// The five files that every command reads.
 pub data Records {
   issues: Sheet,
   subscribers: Sheet,
@@ -15,6 +16,11 @@ pub data Records {
   suspensions: Sheet,
   mailings: Sheet,
 }
+
+// The sixth, which only `forecast` and `remind` read. It's missing until a notice has been
+// recorded.
+pub data NoticeFile { sheet: Sheet, is_missing: Bool = false }
+  where not is_missing or sheet.bytes.is_empty()
 
 type Filled = Text where not it.is_blank(), "can't be blank"
 type YesOrNo = Text where unicode.name_key(it) is "yes" | "no" | "", "must be yes, no or blank"
@@ -98,15 +104,15 @@ pub fn Records.with_new_mailing(self, text: Str) -> Records {
   claim result == Records { ..self, mailings: result.mailings }
   claim result.mailings.bytes == @mailings.bytes + text.bytes
 
-  Records { ..self, mailings: Sheet { ..@mailings, bytes: concat([@mailings.bytes, text]) } }
+  Records { ..self, mailings: @mailings.followed_by(text) }
 }
 
-// Takes notices.csv, or none if it's missing.
-pub fn read_register(saved: Sheet?, books: Books) -> Register {
+pub fn NoticeFile.read_register(self, books: Books) -> Register {
   var register = Register.new(books)
-  file = saved else return register
+  if @is_missing { return register }
+
   positions = books.positions()
-  file.each_row<NoticeRow>(row => {
+  @sheet.each_row<NoticeRow>(row => {
     mailing = issue_in_cell(books.calendar, row.mailing).date
     at = positions.get(unicode.name_key(row.subscriber))
       else fail unknown_subscriber(row.subscriber)
@@ -123,10 +129,10 @@ pub fn read_register(saved: Sheet?, books: Books) -> Register {
 
 pub fn notice_header() -> Text { csv.column_names<NoticeRow>().join(",") }
 
-// Returns the text to add to notices.csv, once the register that was read from it has been given
-// this mailing's notices. As with a mailing, it's read back first.
-pub fn text_for_notices(saved: Sheet?, books: Books, register: Register, mailing: Date) -> Text {
-  claim read_register(with_new_notices(saved, result), books) == register
+// Returns the text to add to the file, once the register that was read from it has been given this
+// mailing's notices. As with a mailing, it's read back first.
+pub fn NoticeFile.text_for_notices(self, books: Books, register: Register, mailing: Date) -> Text {
+  claim @with_new_notices(result).read_register(books) == register
 
   var rows = List<NoticeRow>()
   for at, subscriber in books.subscribers {
@@ -142,9 +148,10 @@ pub fn text_for_notices(saved: Sheet?, books: Books, register: Register, mailing
     })
   }
 
-  headings = if saved is none { "{notice_header()}\n" } else { "" }
-  text = headings + with_new_notices(saved, headings).text_to_append<NoticeRow>(rows)
-  read_back = read_register(with_new_notices(saved, text), books) catch _ {
+  // Rows are laid out to match the file's headings, so a new file needs those first.
+  headings = if @is_missing { "{notice_header()}\n" } else { "" }
+  text = headings + @sheet.followed_by(headings).text_to_append<NoticeRow>(rows)
+  read_back = @with_new_notices(text).read_register(books) catch _ {
     panic("the new notices can't be read back")
   }
 
@@ -152,10 +159,9 @@ pub fn text_for_notices(saved: Sheet?, books: Books, register: Register, mailing
   text
 }
 
-// notices.csv as the next run will find it, once `text` has been added.
-pub fn with_new_notices(saved: Sheet?, text: Str) -> Sheet {
-  file = saved else return Sheet { name: "notices.csv", bytes: text.bytes }
-  Sheet { ..file, bytes: concat([file.bytes, text]) }
+// The file as the next run will find it, once `text` has been added.
+pub fn NoticeFile.with_new_notices(self, text: Str) -> NoticeFile {
+  NoticeFile { sheet: @sheet.followed_by(text) }
 }
 
 fn Loader.add_issue(edit self, row: IssueRow) {

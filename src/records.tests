@@ -109,7 +109,7 @@ test "a mailing is written as a row for each copy, whatever is in an id" {
 // Reads these rows of notices.csv, below one that's valid.
 fn register_with(rows: Str) -> Register {
   saved = sheet_of("n", "mailing,subscriber,notice,ends_with,bought\n1,ann,early,2/3,2\n{rows}")
-  read_register(saved, records_with().read_books())
+  NoticeFile { sheet: saved }.read_register(records_with().read_books())
 }
 
 test "a notice is found however it's spelled, and its ending is any text" {

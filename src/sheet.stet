@@ -74,6 +74,11 @@ pub fn Sheet.text_to_append<Row: csv.Csv>(self, rows: [Row]) -> Text {
   "{line_break}{writer.take_text()}"
 }
 
+// The file as it will be once `text` has been added to its end.
+pub fn Sheet.followed_by(self, text: Str) -> Sheet {
+  Sheet { name: @name, bytes: concat([@bytes, text]) }
+}
+
 // A sheet that's being read. Its methods fail only with a `Mistake`.
 type Rows { sheet: read Sheet, reader: csv.Reader }
 

@@ -9,7 +9,7 @@ import ./folder
 import ./forecast { Forecast }
 import ./lists
 import ./notices { Register }
-import ./records { Records }
+import ./records { NoticeFile, Records }
 import ./reports
 import ./rules
 import ./sheet { Mistake }
@@ -167,12 +167,7 @@ fn send(place: Path, issue: Str) -> Text {
 fn show_forecast(place: Path, report_names: [Text]) -> Text {
   claim never uses files except [files.read]
 
-  records = folder.read_records(place)
-  notice_file = folder.read_notices(place)
-  books = records.read_books()
-  var register = notice_file.read_register(books)
-  lists.refuse_lost_copies(place, report_names, books)
-  lists.refuse_lost_notices(report_names, notice_file)
+  var (books, _, register) = read_with_notices(place, () => report_names)
   ahead = Forecast.new(books)
   register.remind(books, ahead)
 
@@ -203,13 +198,7 @@ fn remind(place: Path) -> Text {
   }
 
   _lock = folder.lock(place)
-  records = folder.read_records(place)
-  notice_file = folder.read_notices(place)
-  books = records.read_books()
-  var register = notice_file.read_register(books)
-  report_names = folder.report_names(place)
-  lists.refuse_lost_copies(place, report_names, books)
-  lists.refuse_lost_notices(report_names, notice_file)
+  var (books, notice_file, register) = read_with_notices(place, () => folder.report_names(place))
   ahead = Forecast.new(books)
   mailing = ahead.latest_mailing
     else fail Mistake { message: "there's no mailing in mailings.csv yet: send an issue first" }
@@ -237,6 +226,23 @@ fn remind(place: Path) -> Text {
   }
 
   "{outcome}\nWrote {written}.\n{check_line}"
+}
+
+// Reads all six files, and fails if the lists in out/ show that they've lost anything. It asks for
+// those lists' names last, so that a mistake in the files is reported before any trouble with out/.
+fn read_with_notices(
+  place: Path,
+  get_report_names: fn() -> List<Text> fails io.Error,
+) -> (Books, NoticeFile, Register) {
+  records = folder.read_records(place)
+  notice_file = folder.read_notices(place)
+  books = records.read_books()
+  register = notice_file.read_register(books)
+
+  report_names = get_report_names()
+  lists.refuse_lost_copies(place, report_names, books)
+  lists.refuse_lost_notices(report_names, notice_file)
+  (books, notice_file, register)
 }
 
 // Returns the name of the file.

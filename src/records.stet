@@ -161,6 +161,8 @@ pub fn NoticeFile.text_for_notices(self, books: Books, register: Register, maili
 
 // The file as the next run will find it, once `text` has been added.
 pub fn NoticeFile.with_new_notices(self, text: Str) -> NoticeFile {
+  claim not result.is_missing and result.sheet.bytes == @sheet.bytes + text.bytes
+
   NoticeFile { sheet: @sheet.followed_by(text) }
 }
 

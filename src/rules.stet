@@ -1,8 +1,13 @@
 // What a subscriber can expect of a mailing, in their own words, for the claims to use. These read
 // only an account's fields. Keep them apart from the code, so that one slip can't change both.
+// The steps that only help the prover are in rule_proofs.stet.
 import time { Date }
 import ./account { Account, Delivery, Issue }
 import ./books { Books, Subscriber }
+
+part rule_proofs
+
+// ## Where I stand
 
 pub spec fn is_away(account: Account, date: Date) -> Bool {
   any suspension in account.suspensions {
@@ -37,6 +42,14 @@ pub spec fn left_on(account: Account, day: Date) -> Int {
     })
 }
 
+// As `left_on`, for the day before this date.
+pub spec fn left_before(account: Account, date: Date) -> Int {
+  account.subscriptions.sum(each => if each.start < date { each.issues } else { 0 })
+    - account.received.sum(each => {
+      if (each.mailing else each.issue.date) < date { each.charged } else { 0 }
+    })
+}
+
 pub spec fn has_run_out(account: Account, day: Date) -> Bool { left_on(account, day) <= 0 }
 
 // I have more than `floor` left on this date and on every later one. With 0, I don't run out.
@@ -55,8 +68,45 @@ pub spec fn is_owed(account: Account, date: Date) -> Bool {
   is_missing(account, date) and stays_above(account, 0, date)
 }
 
+pub spec fn was_last_charged_on(account: Account, date: Date) -> Bool {
+  (any each in account.received {
+    each.charged > 0 and (each.mailing else each.issue.date) == date
+  })
+    and every each in account.received {
+      each.charged == 0 or (each.mailing else each.issue.date) <= date
+    }
+}
+
+// I have nothing left, and the last copy that I was charged for counts as sent on this date.
+pub spec fn ends_on(account: Account, date: Date) -> Bool {
+  account.remaining == 0 and was_last_charged_on(account, date)
+}
+
 pub spec fn copies_sent(account: Account, mailing: Date) -> [Delivery] {
   account.received.filter(delivery => delivery.mailing == mailing)
+}
+
+// ## What any mailing does
+
+// The rules below that even a rerun or a refusal keeps.
+pub spec fn does_no_wrong(
+  before: Account,
+  after: Account,
+  calendar: [Issue],
+  mailing: Date,
+) -> Bool {
+  only_adds_copies(before, after)
+    and waits_out_suspension(before, after, mailing)
+    and charges_nothing_early(before, after)
+    and costs_nothing_after_running_out(before, after, mailing)
+    and gives_no_second_grace(before, after, calendar, mailing)
+    and charges_between_grace_copies(before, after)
+    and ((gets_grace_copy(before, calendar, mailing)
+        and sends_just_a_grace_copy(before, after, calendar, mailing))
+      or (sends_only_what_is_owed(before, after, calendar, mailing)
+        and charges_fairly(before, after, mailing)
+        and keeps_renewals_for_their_own_issues(before, after)
+        and sends_oldest_first(before, after, calendar)))
 }
 
 // Nothing that I bought, asked for or was sent before is changed.
@@ -73,6 +123,42 @@ pub spec fn waits_out_suspension(before: Account, after: Account, mailing: Date)
     after.received == before.received and after.remaining == before.remaining
   }
 }
+
+// No subscription is charged before it starts: on no day am I overdrawn, or further than I was.
+pub spec fn charges_nothing_early(before: Account, after: Account) -> Bool {
+  every day: Date { left_on(after, day) >= min(left_on(before, day), 0) }
+}
+
+// ## What a first run does as well
+
+// On a mailing's first run, the copies that are marked with its date are just those that it adds.
+pub spec fn marks_the_new_copies(before: Account, after: Account, mailing: Date) -> Bool {
+  if every delivery in before.received { delivery.mailing != mailing } {
+    after.received == before.received + copies_sent(after, mailing)
+  }
+}
+
+// Unless I'm suspended, I'm left waiting for no issue that's out by now.
+pub spec fn leaves_nothing_owed(after: Account, calendar: [Issue], mailing: Date) -> Bool {
+  every issue in calendar {
+    if issue.date <= mailing and not is_away(after, mailing) { not is_owed(after, issue.date) }
+  }
+}
+
+// The harm, stated without `is_covered`: apart from a suspension, I go without an issue only if all
+// that I have left is from subscriptions that start after it. So a renewal can't hide the issues
+// that a backdated start adds.
+pub spec fn withholds_nothing_paid_for(after: Account, calendar: [Issue], mailing: Date) -> Bool {
+  every issue in calendar {
+    if issue.date <= mailing and not is_away(after, mailing) and not is_away(after, issue.date) {
+      has_issue(after, issue.date)
+        or after.remaining
+          <= after.subscriptions.filter(each => each.start > issue.date).sum(each => each.issues)
+    }
+  }
+}
+
+// ## The copies that I'm charged for
 
 // Each new copy is of a real issue that's out by now. It isn't dated inside a suspension, before
 // my first start, or in a gap between my subscriptions.
@@ -117,11 +203,6 @@ pub spec fn keeps_renewals_for_their_own_issues(before: Account, after: Account)
   }
 }
 
-// No subscription is charged before it starts: on no day am I overdrawn, or further than I was.
-pub spec fn charges_nothing_early(before: Account, after: Account) -> Bool {
-  every day: Date { left_on(after, day) >= min(left_on(before, day), 0) }
-}
-
 // I'm never sent an issue ahead of an earlier one that I'm missing, unless I had run out since.
 pub spec fn sends_oldest_first(before: Account, after: Account, calendar: [Issue]) -> Bool {
   every i in before.received.size..after.received.size {
@@ -135,6 +216,8 @@ pub spec fn sends_oldest_first(before: Account, after: Account, calendar: [Issue
       }
   }
 }
+
+// ## Grace copies
 
 // The issue with this date is marked for grace, I've run out on its date, and I was last charged on
 // the date of the issue before. I'm not suspended, I don't have it yet, and I had a start by then.
@@ -224,53 +307,7 @@ pub spec fn charges_between_grace_copies(before: Account, after: Account) -> Boo
   }
 }
 
-// On a mailing's first run, the copies that are marked with its date are just those that it adds.
-pub spec fn marks_the_new_copies(before: Account, after: Account, mailing: Date) -> Bool {
-  if every delivery in before.received { delivery.mailing != mailing } {
-    after.received == before.received + copies_sent(after, mailing)
-  }
-}
-
-// The rules above that even a rerun or a refusal keeps.
-pub spec fn does_no_wrong(
-  before: Account,
-  after: Account,
-  calendar: [Issue],
-  mailing: Date,
-) -> Bool {
-  only_adds_copies(before, after)
-    and waits_out_suspension(before, after, mailing)
-    and charges_nothing_early(before, after)
-    and costs_nothing_after_running_out(before, after, mailing)
-    and gives_no_second_grace(before, after, calendar, mailing)
-    and charges_between_grace_copies(before, after)
-    and ((gets_grace_copy(before, calendar, mailing)
-        and sends_just_a_grace_copy(before, after, calendar, mailing))
-      or (sends_only_what_is_owed(before, after, calendar, mailing)
-        and charges_fairly(before, after, mailing)
-        and keeps_renewals_for_their_own_issues(before, after)
-        and sends_oldest_first(before, after, calendar)))
-}
-
-// Unless I'm suspended, I'm left waiting for no issue that's out by now.
-pub spec fn leaves_nothing_owed(after: Account, calendar: [Issue], mailing: Date) -> Bool {
-  every issue in calendar {
-    if issue.date <= mailing and not is_away(after, mailing) { not is_owed(after, issue.date) }
-  }
-}
-
-// The harm, stated without `is_covered`: apart from a suspension, I go without an issue only if all
-// that I have left is from subscriptions that start after it. So a renewal can't hide the issues
-// that a backdated start adds.
-pub spec fn withholds_nothing_paid_for(after: Account, calendar: [Issue], mailing: Date) -> Bool {
-  every issue in calendar {
-    if issue.date <= mailing and not is_away(after, mailing) and not is_away(after, issue.date) {
-      has_issue(after, issue.date)
-        or after.remaining
-          <= after.subscriptions.filter(each => each.start > issue.date).sum(each => each.issues)
-    }
-  }
-}
+// ## The whole magazine's mailings
 
 // Each copy that's on record as part of this mailing, with whom it's for.
 pub spec fn all_copies(subscribers: [Subscriber], mailing: Date) -> [(Subscriber, Delivery)] {
@@ -295,6 +332,15 @@ pub spec fn is_closed(books: Books, mailing: Date) -> Bool {
   }
 }
 
+// Nobody was sent a copy with a mailing after this date, or with any mailing if it's none.
+pub spec fn has_no_mailing_after(books: Books, latest: Date?) -> Bool {
+  every subscriber in books.subscribers {
+    every delivery in subscriber.account.received {
+      if delivery.mailing is some(date) { latest is some(last) and date <= last }
+    }
+  }
+}
+
 // Somebody is owed the issue with this date, which has yet to have its own mailing.
 pub spec fn is_waiting(books: Books, date: Date) -> Bool {
   not is_closed(books, date)
@@ -311,148 +357,4 @@ pub spec fn is_first_skipped(books: Books, mailing: Date, date: Date) -> Bool {
     and date < mailing
     and is_waiting(books, date)
     and not skips_an_issue(books, date)
-}
-
-// Nobody was sent a copy with a mailing after this date, or with any mailing if it's none.
-pub spec fn has_no_mailing_after(books: Books, latest: Date?) -> Bool {
-  every subscriber in books.subscribers {
-    every delivery in subscriber.account.received {
-      if delivery.mailing is some(date) { latest is some(last) and date <= last }
-    }
-  }
-}
-
-// I have nothing left, and the last copy that I was charged for counts as sent on this date.
-pub spec fn ends_on(account: Account, date: Date) -> Bool {
-  account.remaining == 0 and was_last_charged_on(account, date)
-}
-
-pub spec fn was_last_charged_on(account: Account, date: Date) -> Bool {
-  (any each in account.received {
-    each.charged > 0 and (each.mailing else each.issue.date) == date
-  })
-    and every each in account.received {
-      each.charged == 0 or (each.mailing else each.issue.date) <= date
-    }
-}
-
-pub proof fn nothing_owed_means_nothing_withheld(after: Account, calendar: [Issue], mailing: Date) {
-  require leaves_nothing_owed(after, calendar, mailing)
-  claim withholds_nothing_paid_for(after, calendar, mailing)
-
-  prove every issue in calendar {
-    (is_covered(after, issue.date) and stays_above(after, 0, issue.date))
-      or after.remaining
-        <= after.subscriptions.filter(each => each.start > issue.date).sum(each => each.issues)
-  } by {
-    uncovered_leaves_only_later(after, issue.date)
-    running_out_leaves_only_later(after, issue.date)
-  }
-}
-
-proof fn uncovered_leaves_only_later(account: Account, date: Date) {
-  claim is_covered(account, date)
-    or account.remaining
-      <= account.subscriptions.filter(each => each.start > date).sum(each => each.issues)
-
-  prove account.received.filter(each => each.issue.date < date).sum(each => each.charged)
-    <= account.used
-  prove account.subscriptions.filter(each => each.start <= date).sum(each => each.issues)
-      + account.subscriptions.filter(each => each.start > date).sum(each => each.issues)
-    == account.bought
-}
-
-proof fn running_out_leaves_only_later(account: Account, date: Date) {
-  claim stays_above(account, 0, date)
-    or account.remaining
-      <= account.subscriptions.filter(each => each.start > date).sum(each => each.issues)
-
-  prove every day: Date {
-    day < date
-      or account.remaining - left_on(account, day)
-        <= account.subscriptions.filter(each => each.start > date).sum(each => each.issues)
-  }
-}
-
-pub proof fn owed_means_renewed_in_time(
-  before: Account,
-  after: Account,
-  calendar: [Issue],
-  mailing: Date,
-) {
-  require sends_only_what_is_owed(before, after, calendar, mailing)
-  claim keeps_renewals_for_their_own_issues(before, after)
-
-  prove every day: Date, later: Date {
-    later < day
-      or left_on(before, later) <= left_on(before, day)
-      or any renewal in before.subscriptions { day < renewal.start <= later }
-  }
-}
-
-// As `left_on`, for the day before this date.
-pub spec fn left_before(account: Account, date: Date) -> Int {
-  account.subscriptions.sum(each => if each.start < date { each.issues } else { 0 })
-    - account.received.sum(each => {
-      if (each.mailing else each.issue.date) < date { each.charged } else { 0 }
-    })
-}
-
-// Of all the days from a date on, it's enough to look just before each start, and at the very end.
-pub proof fn lowest_before_a_start(account: Account, floor: Int, date: Date) {
-  claim stays_above(account, floor, date)
-    == (account.remaining > floor and every each in account.subscriptions {
-      each.start <= date or left_before(account, each.start) > floor
-    })
-
-  prove every day: Date {
-    left_on(account, day) >= account.remaining or any each in account.subscriptions {
-      each.start > day and left_on(account, day) >= left_before(account, each.start)
-    }
-  } by {
-    falls_until_the_next_start(account, day)
-  }
-
-  prove every each in account.subscriptions {
-    each.start <= date or any day: Date {
-      day >= date and left_on(account, day) <= left_before(account, each.start)
-    }
-  } by {
-    is_reached_before(account, date, each.start)
-  }
-
-  is_reached_in_the_end(account, date)
-}
-
-proof fn falls_until_the_next_start(account: Account, day: Date) {
-  claim left_on(account, day) >= account.remaining or any each in account.subscriptions {
-    each.start > day and left_on(account, day) >= left_before(account, each.start)
-  }
-
-  if account.subscriptions.filter(each => each.start > day).min_by(each => each.start)
-      is some(next) {
-    prove left_on(account, day) >= left_before(account, next.start)
-  } else {
-    prove left_on(account, day) >= account.remaining
-  }
-}
-
-proof fn is_reached_before(account: Account, date: Date, start: Date) {
-  claim start <= date or any day: Date {
-    day >= date and left_on(account, day) <= left_before(account, start)
-  }
-
-  if start > date {
-    eve = start.plus_days(-1) else date
-    prove date <= eve < start
-    prove every day: Date { (day < start) == (day <= eve) }
-    prove left_on(account, eve) == left_before(account, start)
-  }
-}
-
-pub proof fn is_reached_in_the_end(account: Account, date: Date) {
-  claim any day: Date { day >= date and left_on(account, day) <= account.remaining }
-
-  last = Date { year: 9999, month: 12, day: 31 }
-  prove left_on(account, last) <= account.remaining
 }

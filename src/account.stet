@@ -260,8 +260,8 @@ pub fn Account.mail(edit self, calendar: [Issue], mailing: Date) {
 
   claim rules.charges_nothing_early(old self, self)
   claim rules.costs_nothing_after_running_out(old self, self, mailing)
-  claim rules.gives_no_second_grace(old self, self, calendar, mailing)
-  claim rules.charges_between_grace_copies(old self, self)
+  claim rules.gives_no_second_grace_by_dates(old self, self, calendar, mailing)
+  claim rules.gives_no_second_grace_by_rows(old self, self)
   claim rules.marks_the_new_copies(old self, self, mailing)
   claim rules.leaves_nothing_owed(self, calendar, mailing)
   claim rules.withholds_nothing_paid_for(self, calendar, mailing)

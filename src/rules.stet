@@ -99,8 +99,8 @@ pub spec fn does_no_wrong(
     and waits_out_suspension(before, after, mailing)
     and charges_nothing_early(before, after)
     and costs_nothing_after_running_out(before, after, mailing)
-    and gives_no_second_grace(before, after, calendar, mailing)
-    and charges_between_grace_copies(before, after)
+    and gives_no_second_grace_by_dates(before, after, calendar, mailing)
+    and gives_no_second_grace_by_rows(before, after)
     and ((gets_grace_copy(before, calendar, mailing)
         and sends_just_a_grace_copy(before, after, calendar, mailing))
       or (sends_only_what_is_owed(before, after, calendar, mailing)
@@ -274,9 +274,9 @@ pub spec fn costs_nothing_after_running_out(
   }
 }
 
-// The harm: I'm sent a free copy only if I've been charged since each earlier issue that I got free
-// with its own mailing.
-pub spec fn gives_no_second_grace(
+// The harm, by today's dates: I'm sent a free copy only if I've been charged since each earlier
+// issue that I got free with its own mailing.
+pub spec fn gives_no_second_grace_by_dates(
   before: Account,
   after: Account,
   calendar: [Issue],
@@ -296,8 +296,8 @@ pub spec fn gives_no_second_grace(
   }
 }
 
-// The same harm by the order in which my copies were recorded, which no change of dates can alter.
-pub spec fn charges_between_grace_copies(before: Account, after: Account) -> Bool {
+// The same harm by the order of my rows in mailings.csv, which no change of dates can alter.
+pub spec fn gives_no_second_grace_by_rows(before: Account, after: Account) -> Bool {
   every i in before.received.size..after.received.size {
     after.received[i].charged > 0 or every j, first in before.received {
       if first.charged == 0 and first.mailing == first.issue.date {

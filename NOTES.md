@@ -33,8 +33,8 @@ These are the ones that neither SPEC.md nor README.md gives.
   history that uses more than was bought. So to cancel a subscription, lower its `issues` no
   further than what's been used.
 - The limit on a cell in a column of the manager's own covers its heading too, and a column with a
-  blank heading. It doesn't apply to the lists in out/.
-- A file or out/ that's a link to somewhere outside the folder is refused, with exit code 3.
+  blank heading. The mistake names the line where the cell's row starts. The limit doesn't apply to
+  the lists in out/.
 - A `send` or a `remind` waits for any other that's running in the same folder.
 
 **Mailings**
@@ -57,8 +57,7 @@ These are the ones that neither SPEC.md nor README.md gives.
 **The lists in out/**
 - A listed copy counts as on record if mailings.csv has it with any mailing or none. But a list on an
   unsent issue's date counts as a lost mailing if its copies are on record only as sent by hand.
-- A list that can't be read is never called a lost mailing. If the issue with its date has no mailing
-  on record, the advice is to mend it, since deleting it could get its copies sent again.
+  So does one whose rows are all empty cells, though one with nothing below its headings doesn't.
 - A list is also kept if one of its copies is now on record as sent by hand, and even if an identical
   one has been kept before. If the run that keeps it then fails, the rerun doesn't mention it.
 - The lists of notices aren't read back. Only their names show that notices.csv has been lost.

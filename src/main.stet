@@ -4,7 +4,6 @@ import system
 import time { Date }
 import ./account { Issue }
 import ./books { Books, PassedOver, SkippedIssue }
-import ./warnings
 import ./folder
 import ./forecast { Forecast }
 import ./lists
@@ -13,6 +12,7 @@ import ./records { NoticeFile, Records }
 import ./reports
 import ./rules
 import ./sheet { Mistake }
+import ./warnings
 
 // Builds a magazine issue's mailing list, and works out what each subscriber is still owed.
 // FOLDER has issues.csv, subscribers.csv, subscriptions.csv, suspensions.csv and mailings.csv.
@@ -60,9 +60,9 @@ fn main() -> u8 {
 fn run(command: Command) {
   io.write_stdout(match command {
     :preview(place, issue) =>
-      without_lock(place.path(), saved => preview(place.path(), saved, issue))
+      without_lock(place.path(), names => preview(place.path(), names, issue))
     :send(place, issue) => send(place.path(), issue)
-    :forecast(place) => without_lock(place.path(), saved => show_forecast(place.path(), saved))
+    :forecast(place) => without_lock(place.path(), names => show_forecast(place.path(), names))
     :remind(place) => remind(place.path())
   })
 }

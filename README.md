@@ -309,6 +309,6 @@ Start at src/main.stet, which has the four commands. `stet prove` checks the pro
 | src/reports.stet, warnings.stet | These make the tables and the Check lines. |
 | src/lists.stet | This names the lists in out/, reads them back and keeps them. |
 | src/rules.stet, notice_rules.stet, rule_proofs.stet | The first two state the rules, and the third has steps for the prover. |
-| src/main.tests, src/end_to_end/ | These run the whole command on a simulated machine, with a file for each subject. |
+| src/main.tests, src/end_to_end/ | These run the whole command on a simulated machine. The first has each command's ordinary work, and the folder has a file for each other subject. |
 | src/model.tests | This is the separate model that the command is compared with. |
 | test/ | These scripts run the built program on large magazines, and several times at once. |
